@@ -14,7 +14,16 @@ pub type Change =
   | nothing
   | relocate(from: Place, to: Place)
   | duplicate(from: Place, to: Place)
-  | discard(Place)
+  | discard(duplicate: Place, original: Place)
+
+pub fn Change.reversed(self) -> Change {
+  match self {
+    :nothing => :nothing
+    :relocate(from, to) => :relocate(to, from)
+    :duplicate(from, to) => :discard(to, from)
+    :discard(duplicate, original) => :duplicate(original, duplicate)
+  }
+}
 
 // The top of the maze is always a room, and isn't listed.
 pub type Tree { pub readonly things: Map<Place, Thing> }
@@ -69,7 +78,7 @@ pub spec fn thing_after(tree: Tree, change: Change, place: [Text]) -> Thing? {
   match change {
     :relocate(from, to) | :duplicate(from, to) if to.is_prefix_of(place) =>
       tree.things.get(from + place[to.size..])
-    :relocate(gone, _) | :discard(gone) if gone.is_prefix_of(place) => none
+    :relocate(gone, _) | :discard(gone, _) if gone.is_prefix_of(place) => none
     else => tree.things.get(place)
   }
 }
@@ -92,10 +101,10 @@ pub fn Tree.duplicated(self, from: Place, to: Place) -> Tree {
   require @can_put(from, to)
 
   claim turns_into(self, :duplicate(from, to), result)
-  claim turns_into(result, :discard(to), self)
+  claim turns_into(result, :discard(to, from), self)
   claim arrives_whole(self, from, to, result)
 
-  var things = @things
+  var things = copy @things
   for place, thing in @things {
     invariant every other: [Text] {
       things.get(other)

@@ -1,0 +1,112 @@
+// The rules of play.
+import ./doors { Wall, follow }
+import ./tree { Change, Place, Tree, show_place, turns_into }
+
+pub const treasure_name = "treasure.txt"
+
+// Every move takes the player one step, by a way: a door, or a room inside the player's own.
+pub type Move = walk(way: Text) | carry(room: Text, way: Text) | carry_copy(room: Text, way: Text)
+
+pub type Refusal =
+  | already_won
+  | out_of_moves
+  | no_such_way(Text)
+  | no_such_room(Text)
+  | wall(door: Text, wall: Wall)
+  | inside_itself(Text)
+  | name_taken(Place)
+
+pub type Game {
+  pub readonly tree: Tree,
+  pub readonly here: Place,
+  pub readonly allowance: Size,
+  pub readonly moves: List<Move>,
+}
+  // The player is always in a room of the maze, and never gets an extra move.
+  claim @tree.is_room(@here)
+  claim @moves.size <= @allowance
+
+pub fn Move.way(self) -> Text {
+  match self {
+    :walk(way) | :carry(_, way) | :carry_copy(_, way) => way
+  }
+}
+
+pub fn Refusal.message(self) -> Text {
+  match self {
+    :already_won => "the treasure has already been found"
+    :out_of_moves => "there are no moves left"
+    :no_such_way(name) => "there's no door or room called {name} here"
+    :no_such_room(name) => "there's no room called {name} here to pick up"
+    :wall(door, wall) => "{door} is a wall, because {wall.reason()}"
+    :inside_itself(room) => "{room} can't go inside itself"
+    :name_taken(place) => "there's already a {show_place(place)}"
+  }
+}
+
+pub fn Game.new(take tree: Tree, take start: Place, allowance: Size) -> Game {
+  require tree.is_room(start)
+
+  Game { tree, here: start, allowance, moves: [] }
+}
+
+pub fn Game.is_won(self) -> Bool { @tree.things.get(@here + [treasure_name]) == :treasure }
+
+pub fn Game.moves_left(self) -> Int { @allowance - @moves.size }
+
+// Makes a move, and returns the change that the real folders need.
+pub fn Game.play(edit self, move: Move) -> Change {
+  claim if fails { identical(self, old self) }
+  claim @allowance == old @allowance
+  claim if succeeds { @moves == old @moves + [move] }
+
+  // The player arrives where the map said, and a way that the map shows as open can be walked.
+  claim if succeeds { follow(old @tree, old @here, move.way()) == :room(@here) }
+  claim if move is :walk(way) and follow(old @tree, old @here, way) is :room(_) {
+    succeeds == ((old self).moves_left() > 0 and not (old self).is_won())
+  }
+
+  // The change is all that happened to the tree, and its reverse gives back the exact tree.
+  claim if succeeds { turns_into(old @tree, result, @tree) }
+  claim if succeeds { turns_into(@tree, result.reversed(), old @tree) }
+
+  if @is_won() { fail Refusal.already_won }
+  if @moves_left() == 0 { fail Refusal.out_of_moves }
+
+  destination = @destination_of(move.way())
+  change: Change = match move {
+    :walk(_) => :nothing
+    :carry(room, _) => {
+      (from, to) = @route_for(room, destination)
+      @tree = @tree.relocated(from, to)
+      :relocate(from, to)
+    }
+    :carry_copy(room, _) => {
+      (from, to) = @route_for(room, destination)
+      @tree = @tree.duplicated(from, to)
+      :duplicate(from, to)
+    }
+  }
+
+  @here = destination
+  @moves.push(move)
+  change
+}
+
+fn Game.destination_of(self, way: Text) -> Place {
+  match follow(@tree, @here, way) {
+    :room(place) => place
+    :wall(wall) if @tree.things.get(@here + [way]) is some(:door(_)) => fail Refusal.wall(way, wall)
+    :wall(_) => fail Refusal.no_such_way(way)
+  }
+}
+
+// Where a room inside the player's own is now, and where it would be put down.
+fn Game.route_for(self, room: Text, destination: Place) -> (Place, Place) {
+  from = @here + [room]
+  to = destination + [room]
+  if @tree.things.get(from) != :room { fail Refusal.no_such_room(room) }
+  if destination.starts_with(from) { fail Refusal.inside_itself(room) }
+  if not @tree.is_free(to) { fail Refusal.name_taken(to) }
+  (from, to)
+}
