@@ -22,3 +22,7 @@ pub fn tree_of(lines: [Str]) -> Tree {
 
   built
 }
+
+const wardrobe_file: [u8] = embed "../mazes/wardrobe.maze"
+
+pub fn wardrobe() -> Text { wardrobe_file.utf8() else panic("the example is text") }

@@ -1,0 +1,121 @@
+// Reads the text file that a maze is drawn in. README.md describes it.
+import ./game { Game, treasure_name }
+import ./phrases { parse_count, parse_directions, parse_name }
+import ./tree { Place, Thing, Tree }
+
+pub data Drawing { title: Text, opening: Game }
+
+pub data BadDrawing { line_number: Int?, reason: Text }
+
+table Mistake   | message: Str {
+  unknown_line  | "a line begins with title, moves, room, door, start or treasure"
+  mixed_indents | "indent with spaces or with tabs, but not both"
+  bad_door      | "a door looks like: door red: up two rooms and into the garden"
+  bad_allowance | "the allowance is 1 or more, as in: moves 5"
+  bad_title     | "a title is some ordinary text, as in: title The Old Castle"
+  repeated      | "a maze has only one line like this"
+  name_taken    | "this room already has something of that name"
+  no_allowance  | "the maze needs an allowance, as in: moves 5"
+  no_start      | "the maze needs a start line in one of its rooms"
+  no_treasure   | "the maze needs a treasure line in one of its rooms"
+  starts_won    | "the start and the treasure can't be in the same room"
+}
+
+pub fn BadDrawing.message(self) -> Text {
+  if @line_number is some(number) { "line {number}: {@reason}" } else { @reason }
+}
+
+pub fn parse_drawing(text: Str) -> Drawing {
+  var reader = Reader { tree: Tree() }
+  for index, line in text.trim_prefix("\u{feff}").lines() {
+    reader.read_line(line) catch e {
+      reason = match e {
+        Mistake(mistake) => mistake.message
+        phrases.BadPhrase(phrase) => phrase.message
+      }
+
+      fail BadDrawing { line_number: index + 1, reason }
+    }
+  }
+
+  reader.finish() catch mistake {
+    fail BadDrawing { line_number: none, reason: mistake.message }
+  }
+}
+
+type Reader {
+  tree: Tree,
+  title: Text? = none,
+  allowance: Size? = none,
+  start: Place? = none,
+  open_rooms: List<OpenRoom> = [],  // the rooms around the current line, outermost first
+  indent_byte: u8? = none,
+}
+
+data OpenRoom { name: Text, indent: Int }
+
+fn Reader.read_line(edit self, line: Str) {
+  content = line.trim()
+  keyword = content.words().first() else return
+  if keyword.starts_with("#") { return }
+
+  indent = @measure_indent(line)
+  @open_rooms.retain(open => open.indent < indent)
+  rest = content.trim_prefix(keyword).trim()
+  match keyword {
+    "title" => {
+      if rest.is_empty() or rest.chars.any(c => c.is_unsafe_to_print()) { fail Mistake.bad_title }
+      set_once(edit @title, "{rest}")
+    }
+    "moves" => set_once(edit @allowance, parse_count(rest) else fail Mistake.bad_allowance)
+    "room" => {
+      name = parse_name(rest)
+      @add(name, :room)
+      @open_rooms.push(OpenRoom { name, indent })
+    }
+    "door" => {
+      (name, some(directions)) = rest.cut(':') else fail Mistake.bad_door
+      @add(parse_name(name.trim()), :door(parse_directions(directions)))
+    }
+    "start" if rest.is_empty() => {
+      room = @room()
+      set_once(edit @start, room)
+    }
+    "treasure" if rest.is_empty() => @add(treasure_name, :treasure)
+    else => fail Mistake.unknown_line
+  }
+}
+
+// Editors disagree on a tab's width, so a mix could nest rooms differently from how it looks.
+fn Reader.measure_indent(edit self, line: Str) -> Int {
+  indent = line.size - line.trim_start().size
+  for byte in line.bytes[..indent] {
+    if replace(edit @indent_byte, byte) is some(earlier) and earlier != byte {
+      fail Mistake.mixed_indents
+    }
+  }
+
+  indent
+}
+
+fn Reader.room(self) -> Place { @open_rooms.map(open => open.name) }
+
+fn Reader.add(edit self, name: Text, take thing: Thing) {
+  room = @room()
+  if not @tree.add(room, name, thing) { fail Mistake.name_taken }
+}
+
+fn set_once<T>(edit slot: T?, take value: T) {
+  if slot is not none { fail Mistake.repeated }
+  slot = value
+}
+
+fn Reader.finish(take self) -> Drawing {
+  allowance = @allowance else fail Mistake.no_allowance
+  start = @start else fail Mistake.no_start
+  if not @tree.things.any((_, thing) => thing is :treasure) { fail Mistake.no_treasure }
+
+  opening = Game(@tree, start, allowance)
+  if opening.is_won() { fail Mistake.starts_won }
+  Drawing { title: @title else "The Maze of Moving Rooms", opening }
+}
