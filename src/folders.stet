@@ -1,0 +1,75 @@
+// Turns a tree into real folders and links, and reads one back. No link is ever followed.
+import file_details
+import io
+import system
+import unix { FileControl }
+import ./game { treasure_name }
+import ./tree { Place, Thing, Tree }
+
+const treasure_picture = """
+     ________
+    /_______/|
+    |   o   ||   You found the treasure!
+    |_______|/
+
+  """
+
+// Makes the folder `top`, and fills it with all that the tree has inside `room`.
+pub fn write_room(folder: io.Folder, top: Str, tree: Tree, room: [Text]) {
+  folder.make_folders(top, durable: false)
+
+  // Sorting puts each room before its contents.
+  for place in tree.things.keys().filter(place => place.starts_with(room)).sorted() {
+    path = path_of(top, place[room.size..])
+    match tree.things[place] {
+      :room => folder.make_folders(path, durable: false)
+      :door(target) => make_link(folder, path, target)
+      :treasure => folder.save_new(path, treasure_picture, durable: false)
+      :clutter => panic("a drawn maze has no clutter")
+    }
+  }
+
+  folder.sync_tree(top)
+}
+
+// A door that leaves the maze is still made, since carrying its room may bring it back inside. The
+// library's usual calls refuse such a link.
+fn make_link(folder: io.Folder, path: Str, target: Str) {
+  folder.with_parent(path, (parent, name) => {
+    if FileControl.any_link_in(target, parent.handle, name) is :failed(reason) { fail reason }
+  })
+}
+
+pub fn read_tree(folder: io.Folder, top: Str) -> Tree {
+  var tree = Tree(), unread: List<Place> = [[]]
+  while unread.pop() is some(room) {
+    opened = folder.subfolder(path_of(top, room))
+    for entry in opened.list() {
+      thing = read_thing(opened, entry)
+      if thing is :room { unread.push((copy room) + [entry.name]) }
+      if not tree.add(room, entry.name, thing) { fail opened.error(entry.name, :changed) }
+    }
+  }
+
+  tree
+}
+
+fn read_thing(room: io.Folder, entry: io.Entry) -> Thing {
+  match entry.stat.kind {
+    :folder => :room
+    :link => :door(system.decode_file_name(file_details.link_target_in(room, entry.name)))
+    :file if is_treasure(room, entry) => :treasure
+    else => :clutter
+  }
+}
+
+// A treasure that someone has written in counts as their file, so that an undo can't remove it.
+fn is_treasure(room: io.Folder, file: io.Entry) -> Bool {
+  file.name == treasure_name
+    and file.stat.size == treasure_picture.size
+    and room.read(file.name) == treasure_picture.bytes
+}
+
+pub fn path_of(top: Str, place: [Text]) -> Text {
+  if place.is_empty() { top } else { "{top}/{place.join("/")}" }
+}
