@@ -3,7 +3,7 @@ import ./game { Game, treasure_name }
 import ./phrases { parse_count, parse_directions, parse_name }
 import ./tree { Place, Thing, Tree }
 
-pub data Drawing { title: Text, opening: Game }
+pub data Drawing { text: Text, title: Text, opening: Game }
 
 pub data BadDrawing { line_number: Int?, reason: Text }
 
@@ -38,7 +38,7 @@ pub fn parse_drawing(text: Str) -> Drawing {
     }
   }
 
-  reader.finish() catch mistake {
+  reader.finish(text) catch mistake {
     fail BadDrawing { line_number: none, reason: mistake.message }
   }
 }
@@ -110,12 +110,12 @@ fn set_once<T>(edit slot: T?, take value: T) {
   slot = value
 }
 
-fn Reader.finish(take self) -> Drawing {
+fn Reader.finish(take self, text: Str) -> Drawing {
   allowance = @allowance else fail Mistake.no_allowance
   start = @start else fail Mistake.no_start
   if not @tree.things.any((_, thing) => thing is :treasure) { fail Mistake.no_treasure }
 
   opening = Game(@tree, start, allowance)
   if opening.is_won() { fail Mistake.starts_won }
-  Drawing { title: @title else "The Maze of Moving Rooms", opening }
+  Drawing { text, title: @title else "The Maze of Moving Rooms", opening }
 }

@@ -1,0 +1,56 @@
+// These tests run the real main on a simulated machine.
+import server/scenarios { CommandResult, check_all_or_nothing, read_file, run_command, write_file }
+import ./helpers { wardrobe }
+
+fn with_drawing(scene: fn()) {
+  scenarios.run(main, autostart: false, files: [("w.maze", wardrobe().bytes)], scene)
+}
+
+// Starts with the wardrobe maze built in the folder g.
+fn with_game(scene: fn()) {
+  with_drawing(() => {
+    _ = output_of("build w.maze g")
+    scene()
+  })
+}
+
+fn output_of(arguments: Str) -> Text {
+  outcome = run_command(arguments)
+  expect (outcome.exit_code, outcome.stderr) == (0, "")
+  outcome.stdout
+}
+
+fn refusal(message: Str) -> CommandResult {
+  CommandResult { exit_code: 1, stderr: "maze: {message}\n" }
+}
+
+test "a maze is built and mapped" with scenarios {
+  with_drawing(() => {
+    built = output_of("build w.maze g")
+    expect built.contains("window (up 2, into castle, into tower) → /castle/tower")
+    expect output_of("map g") == built
+    expect read_file("g/rooms/castle/garden/treasure.txt") is not none
+  })
+}
+
+test "a build doesn't touch a folder that's in use" with scenarios {
+  with_game(() => {
+    expect run_command(each("build w.maze g", "build w.maze ."))
+      == refusal("a maze needs a new or empty folder to be built in")
+  })
+}
+
+test "bad input is explained" with scenarios {
+  with_game(() => {
+    write_file("bad.maze", "moves 1\nmoves 2")
+    expect run_command("build bad.maze h") == refusal("line 2: a maze has only one line like this")
+    expect run_command(each("map h", "map .")) == refusal("no maze has been built in that folder")
+    expect run_command("map").exit_code == 2
+    write_file("g/.maze/game.json", "[")
+    expect run_command("map g").stderr.contains("game.json is damaged")
+  })
+}
+
+test "whatever fails, a maze is built whole or not at all" with scenarios {
+  with_drawing(() => check_all_or_nothing("build w.maze g", reads: ["map g"]))
+}
