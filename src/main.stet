@@ -3,29 +3,61 @@ import cli
 import io
 import printf
 import ./drawing { parse_drawing }
+import ./game { Move }
 import ./session { Session }
 import ./views
 
 // A puzzle of real folders and links, where moving a room changes where its doors lead.
 type Command =
   | build(drawing: cli.File, game: cli.File)  // build a drawn maze in a new folder
-  | map(game: cli.File)                       // show every room, and where each door leads
+  | map(game: cli.File)  // show every room, and where each door leads
+  | look(game: cli.File)  // show the room that you're in
+  | walk(game: cli.File, way: Text)  // go through a door, or into a room inside yours
+  | carry(game: cli.File, room: Text, way: Text)  // walk, and take a room along
+  | carry_copy(game: cli.File, room: Text, way: Text)  // walk, and take a copy of a room along
 
-Command is cli.Cli
+Command is cli.Cli { carry_copy as "copy" }
+
+// What a player can ask of a game that's been built.
+type Action = map | look | move(Move)
 
 fn run(command: Command) {
   match command {
     :build(drawing, game) => {
       session.build(game.path(), parse_drawing(io.read_text(drawing.path())))
-      Console.print(show_map(session.open(game.path())))
+      act(game.path(), :map)
     }
-    :map(game) => Console.print(show_map(session.open(game.path())))
+    :map(game) => act(game.path(), :map)
+    :look(game) => act(game.path(), :look)
+    :walk(game, way) => act(game.path(), :move(:walk(way)))
+    :carry(game, room, way) => act(game.path(), :move(:carry(room, way)))
+    :carry_copy(game, room, way) => act(game.path(), :move(:carry_copy(room, way)))
   }
 }
 
+fn act(folder: Path, action: Action) {
+  // The game is unlocked before the printing, so that a pager doesn't hold up other commands.
+  Console.print(respond(session.open(folder), action))
+}
+
+fn respond(take opened: Session, action: Action) -> Text {
+  match action {
+    :map => return show_map(opened)
+    :look => opened.check_untouched()
+    :move(move) => opened.play(move)
+  }
+
+  views.look(opened.game)
+}
+
+// The map is drawn from the real folders, so it's true even after they were changed by hand.
 fn show_map(opened: Session) -> Text {
-  map = views.draw_map(opened.real_tree, opened.game.here)
-  "{opened.drawing.title}\n{map}\n{views.status(opened.game)}"
+  map = "{opened.drawing.title}\n{views.draw_map(opened.real_tree, opened.game.here)}"
+  opened.check_untouched() catch trouble {
+    return "{map}\nCareful: {printf.replace_control_chars(trouble.message())}"
+  }
+
+  "{map}\n{views.status(opened.game)}"
 }
 
 fn main() -> u8 {
@@ -34,6 +66,7 @@ fn main() -> u8 {
     message = match e {
       io.Error(error) => "{error}"
       drawing.BadDrawing(bad) => bad.message()
+      game.Refusal(refusal) => refusal.message()
       session.Trouble(trouble) => trouble.message()
     }
 

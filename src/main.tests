@@ -1,5 +1,7 @@
 // These tests run the real main on a simulated machine.
-import server/scenarios { CommandResult, check_all_or_nothing, read_file, run_command, write_file }
+import server/scenarios {
+  CommandResult, check_all_or_nothing, check_concurrent, read_file, run_command, write_file,
+}
 import ./helpers { wardrobe }
 
 fn with_drawing(scene: fn()) {
@@ -53,4 +55,47 @@ test "bad input is explained" with scenarios {
 
 test "whatever fails, a maze is built whole or not at all" with scenarios {
   with_drawing(() => check_all_or_nothing("build w.maze g", reads: ["map g"]))
+}
+
+test "the wardrobe is carried to where its door works" with scenarios {
+  with_game(() => {
+    _ = output_of("carry g wardrobe window")
+    expect output_of("walk g wardrobe") == """
+      You are in /castle/tower/wardrobe.
+        back (up 2, into garden) → /castle/garden
+      1 move left.
+
+      """
+    expect output_of("walk g back").ends_with("You found the treasure in 3 moves!\n")
+  })
+}
+
+test "bumping into a wall costs nothing" with scenarios {
+  with_game(() => {
+    before = output_of("map g")
+    expect run_command(each("walk g skylight", "carry g wardrobe skylight"))
+      == refusal("skylight is a wall, because it would leave the maze")
+    expect output_of("map g") == before
+  })
+}
+
+test "after a change by hand, the map shows it and play waits" with scenarios {
+  with_game(() => {
+    write_file("g/rooms/house/diary", "mine")
+    expect output_of("map g").contains("diary (not part of the maze)")
+    expect run_command("walk g window") == refusal(
+      "the rooms were changed by hand, so put them back to play on: rooms/house/diary is extra"
+    )
+  })
+}
+
+test "whatever fails, a move is made whole or not at all" with scenarios {
+  command = each("walk g window", "carry g wardrobe window", "copy g wardrobe window")
+  with_game(() => check_all_or_nothing(command, reads: ["map g"]))
+}
+
+test "two commands at once act as if one ran after the other" with scenarios {
+  first = each("carry g wardrobe window", "copy g wardrobe window")
+  second = each("walk g wardrobe", "copy g wardrobe window", "map g")
+  with_game(() => check_concurrent(first, second, reads: ["map g"]))
 }

@@ -3,27 +3,35 @@ import io
 import json { Json }
 import ./drawing { Drawing, parse_drawing }
 import ./folders
-import ./game { Game }
-import ./tree { Tree }
+import ./game { Game, Move }
+import ./tree { Change, Difference, Tree }
 
-pub const rooms_path = "rooms"
+const rooms_path = "rooms"
 const own_folder = ".maze"
 const saved_path = ".maze/game.json"
 
 // Rooms are put together here, so that they appear in the maze whole, by one rename.
 const scratch_path = ".maze/scratch"
 
-data Saved { drawing: Text }
+data Saved {
+  drawing: Text,
+  moves: List<Move> = [],
+  unsettled: Move? = none,  // one more move, while its folders are being changed
+}
 
 Saved is Json { is_saved = true }
 
-pub type Trouble = folder_in_use | no_game | damaged(Text)
+pub type Trouble = folder_in_use | no_game | damaged(Text) | changed_by_hand(List<Difference>)
 
 pub fn Trouble.message(self) -> Text {
   match self {
     :folder_in_use => "a maze needs a new or empty folder to be built in"
     :no_game => "no maze has been built in that folder"
     :damaged(reason) => "the game's {saved_path} is damaged: {reason}"
+    :changed_by_hand(differences) => {
+      list = differences.map(each => "{room_path(each.place)} is {each.kind.name}").join(", ")
+      "the rooms were changed by hand, so put them back to play on: {list}"
+    }
   }
 }
 
@@ -61,6 +69,79 @@ pub fn open(path: Path) -> Session {
   contents = folder.read(saved_path)
   saved = json.decode_saved<Saved>(contents) catch e { fail Trouble.damaged("{e}") }
   drawing = parse_drawing(saved.drawing) catch e { fail Trouble.damaged(e.message()) }
+  game = replay_saved(drawing.opening, saved.moves)
   real_tree = folders.read_tree(folder, rooms_path)
-  Session { folder, lock, game: drawing.opening, drawing, real_tree }
+  var session = Session { folder, lock, drawing, game, real_tree }
+  if saved.unsettled is some(move) { session.recover(move) }
+  session
 }
+
+fn replay_saved(take game: Game, moves: [Move]) -> Game {
+  for move in moves {
+    _ = game.play(move) catch refusal { fail Trouble.damaged(refusal.message()) }
+  }
+
+  game
+}
+
+// After a crash, the real folders say whether the unsettled move counts. If they match neither
+// side, it stays unsettled until someone has put them back.
+fn Session.recover(edit self, unsettled: Move) {
+  after = replay_saved(@game, [unsettled])
+  if @real_tree != @game.tree and @real_tree != after.tree { return }
+
+  // The run that was cut short may not have synced its rename.
+  @folder.sync_tree()
+  @settle(if @real_tree == after.tree { after } else { @game })
+}
+
+pub fn Session.play(edit self, move: Move) {
+  @check_untouched()
+
+  var after = @game
+  change = after.play(move)
+  if change is not :nothing {
+    @save(@game.moves, unsettled: move)
+    @change_folders(change)
+  }
+
+  @settle(after)
+}
+
+pub fn Session.check_untouched(self) { check_same(@game.tree, @real_tree) }
+
+fn check_same(expected: Tree, real: Tree) {
+  claim succeeds == (expected == real)
+
+  if expected != real { fail Trouble.changed_by_hand(expected.differences(real)) }
+}
+
+// Each change reaches the maze by a single rename, so a crash leaves all of it or none.
+fn Session.change_folders(edit self, change: Change) {
+  match change {
+    :nothing => {}
+    :relocate(from, to) => @folder.rename_new(room_path(from), room_path(to))
+    :duplicate(from, to) => {
+      folders.write_room(@folder, scratch_path, @game.tree, from)
+      @folder.rename_new(scratch_path, room_path(to))
+    }
+    :discard(duplicate, _) => @folder.rename_new(room_path(duplicate), scratch_path)
+  }
+
+  @real_tree = folders.read_tree(@folder, rooms_path)
+}
+
+// Makes this the saved game, provided that the real folders are exactly its tree.
+fn Session.settle(edit self, take game: Game) {
+  check_same(game.tree, @real_tree)
+  @folder.remove_tree(scratch_path)
+  @save(game.moves, unsettled: none)
+  @game = game
+}
+
+fn Session.save(self, moves: List<Move>, unsettled: Move?) {
+  @folder.save(saved_path, json.encode(Saved { drawing: @drawing.text, moves, unsettled }))
+}
+
+// A room's path inside the game's folder.
+pub fn room_path(place: [Text]) -> Text { folders.path_of(rooms_path, place) }

@@ -73,6 +73,26 @@ pub fn Tree.can_put(self, from: [Text], to: [Text]) -> Bool {
     and not to.starts_with(from)
 }
 
+pub data Difference { place: Place, kind: DifferenceKind }
+pub type DifferenceKind = missing | extra | different
+
+// How another tree differs from this one, leaving out the contents of a room that itself differs.
+pub fn Tree.differences(self, other: Tree) -> List<Difference> {
+  var places = (@things.keys() + other.things.keys()).sorted()
+  places.dedup()
+  places.filter_map(place => {
+    room = place[..place.size - 1]
+    if not @is_room(room) or not other.is_room(room) { return none }
+    kind: DifferenceKind = match (@things.get(place), other.things.get(place)) {
+      (_, none) => :missing
+      (none, _) => :extra
+      (some(ours), some(theirs)) => if ours == theirs { return none } else { :different }
+    }
+
+    some(Difference { place, kind })
+  })
+}
+
 // What each change means: the thing that's at `place` once the change has been made.
 pub spec fn thing_after(tree: Tree, change: Change, place: [Text]) -> Thing? {
   match change {

@@ -24,3 +24,11 @@ test "a name is used only once in a room" {
   expect not rooms.add(place("hall"), "box", :door(".."))
   expect rooms == house()
 }
+
+test "differences name a missing room, but not all that was in it" {
+  expect house().differences(tree_of(["attic", "shed -> attic"])) == [
+    Difference { place: place("attic"), kind: :extra },
+    Difference { place: place("hall"), kind: :missing },
+    Difference { place: place("shed"), kind: :different },
+  ]
+}

@@ -7,7 +7,7 @@ import ./tree { Place, Tree, show_place }
 // Draws every room, and where each door leads now.
 pub fn draw_map(tree: Tree, here: [Text]) -> Text {
   var contents = Map<Place, List<Text>>()
-  for place in tree.things.keys().sorted_by(place => (tree.is_room(place), place[..])) {
+  for place in places_in_order(tree) {
     contents.get_or_insert(place[..place.size - 1], []).push(place[place.size - 1])
   }
 
@@ -35,6 +35,24 @@ fn draw_contents(
 
 fn marker(place: [Text], here: [Text]) -> Str {
   if place == here { "  ◀ you are here" } else { "" }
+}
+
+// Describes the player's own room.
+pub fn look(game: Game) -> Text {
+  var lines: List<Text> = ["You are in {show_place(game.here)}."]
+  for place in places_in_order(game.tree) {
+    if place[..place.size - 1] == game.here {
+      lines.push("  {describe(game.tree, game.here, place[place.size - 1])}")
+    }
+  }
+
+  lines.push(status(game))
+  lines.join("\n")
+}
+
+// A room's doors are listed before the rooms inside it.
+fn places_in_order(tree: Tree) -> List<Place> {
+  tree.things.keys().sorted_by(place => (tree.is_room(place), place[..]))
 }
 
 // Describes one thing in a room. It may have been made by hand, with any bytes in its name.
