@@ -15,11 +15,13 @@ type Command =
   | walk(game: cli.File, way: Text)  // go through a door, or into a room inside yours
   | carry(game: cli.File, room: Text, way: Text)  // walk, and take a room along
   | carry_copy(game: cli.File, room: Text, way: Text)  // walk, and take a copy of a room along
+  | undo(game: cli.File)  // take back the last move
+  | restart(game: cli.File)  // take back every move
 
 Command is cli.Cli { carry_copy as "copy" }
 
 // What a player can ask of a game that's been built.
-type Action = map | look | move(Move)
+type Action = map | look | move(Move) | undo | restart
 
 fn run(command: Command) {
   match command {
@@ -32,6 +34,8 @@ fn run(command: Command) {
     :walk(game, way) => act(game.path(), :move(:walk(way)))
     :carry(game, room, way) => act(game.path(), :move(:carry(room, way)))
     :carry_copy(game, room, way) => act(game.path(), :move(:carry_copy(room, way)))
+    :undo(game) => act(game.path(), :undo)
+    :restart(game) => act(game.path(), :restart)
   }
 }
 
@@ -45,6 +49,8 @@ fn respond(take opened: Session, action: Action) -> Text {
     :map => return show_map(opened)
     :look => opened.check_untouched()
     :move(move) => opened.play(move)
+    :undo => opened.undo()
+    :restart => opened.restart()
   }
 
   views.look(opened.game)

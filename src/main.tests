@@ -95,7 +95,37 @@ test "whatever fails, a move is made whole or not at all" with scenarios {
 }
 
 test "two commands at once act as if one ran after the other" with scenarios {
+  set_time_limit(120s)
   first = each("carry g wardrobe window", "copy g wardrobe window")
-  second = each("walk g wardrobe", "copy g wardrobe window", "map g")
+  second = each("walk g wardrobe", "copy g wardrobe window", "undo g", "map g")
   with_game(() => check_concurrent(first, second, reads: ["map g"]))
+}
+
+test "undo takes back one move, and restart all of them, even after a win" with scenarios {
+  with_game(() => {
+    opening = output_of("map g")
+    _ = output_of(each("carry g wardrobe window", "copy g wardrobe window"))
+    in_wardrobe = output_of("walk g wardrobe")
+    _ = output_of("walk g back")
+    expect output_of("undo g") == in_wardrobe
+    _ = output_of("restart g")
+    expect output_of("map g") == opening
+    expect run_command("undo g") == refusal("there's no move to undo")
+  })
+}
+
+test "undo doesn't remove a copy that someone has put a file in" with scenarios {
+  with_game(() => {
+    _ = output_of("copy g wardrobe window")
+    write_file("g/rooms/castle/tower/wardrobe/diary", "mine")
+    expect run_command(each("undo g", "restart g")).stderr.contains("diary is extra")
+    expect read_file("g/rooms/castle/tower/wardrobe/diary") == "mine"
+  })
+}
+
+test "whatever fails, a move is undone whole or not at all" with scenarios {
+  with_game(() => {
+    _ = output_of(each("carry g wardrobe window", "copy g wardrobe window"))
+    check_all_or_nothing("undo g", reads: ["map g"])
+  })
 }

@@ -21,12 +21,18 @@ data Saved {
 
 Saved is Json { is_saved = true }
 
-pub type Trouble = folder_in_use | no_game | damaged(Text) | changed_by_hand(List<Difference>)
+pub type Trouble =
+  | folder_in_use
+  | no_game
+  | nothing_to_undo
+  | damaged(Text)
+  | changed_by_hand(List<Difference>)
 
 pub fn Trouble.message(self) -> Text {
   match self {
     :folder_in_use => "a maze needs a new or empty folder to be built in"
     :no_game => "no maze has been built in that folder"
+    :nothing_to_undo => "there's no move to undo"
     :damaged(reason) => "the game's {saved_path} is damaged: {reason}"
     :changed_by_hand(differences) => {
       list = differences.map(each => "{room_path(each.place)} is {each.kind.name}").join(", ")
@@ -96,6 +102,8 @@ fn Session.recover(edit self, unsettled: Move) {
 }
 
 pub fn Session.play(edit self, move: Move) {
+  claim if succeeds { @real_tree == @game.tree }
+
   @check_untouched()
 
   var after = @game
@@ -106,6 +114,30 @@ pub fn Session.play(edit self, move: Move) {
   }
 
   @settle(after)
+}
+
+// The last move becomes unsettled again, and then its change is reversed.
+pub fn Session.undo(edit self) {
+  claim if succeeds { @real_tree == @game.tree }
+
+  @check_untouched()
+
+  var moves = copy @game.moves
+  last = moves.pop() else fail Trouble.nothing_to_undo
+  before = replay_saved(@drawing.opening, moves)
+  var after = copy before
+  change = after.play(last) catch _ { panic("the last move was legal when the game was opened") }
+  if change is not :nothing {
+    @save(moves, unsettled: last)
+    @change_folders(change.reversed())
+  }
+
+  @settle(before)
+}
+
+pub fn Session.restart(edit self) {
+  @check_untouched()
+  while not @game.moves.is_empty() { @undo() }
 }
 
 pub fn Session.check_untouched(self) { check_same(@game.tree, @real_tree) }
