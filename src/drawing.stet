@@ -1,14 +1,19 @@
 // Reads the text file that a maze is drawn in. README.md describes it.
-import ./game { Game, treasure_name }
-import ./phrases { parse_count, parse_directions, parse_name }
+import ./game { Game, Move, treasure_name }
+import ./phrases { parse_count, parse_directions, parse_move, parse_name, show_move }
 import ./tree { Place, Thing, Tree }
 
-pub data Drawing { text: Text, title: Text, opening: Game }
+pub data Drawing {
+  text: Text,  // as it was written, less the solution
+  title: Text,
+  opening: Game,
+  solution: List<Move>,  // empty if none has been recorded
+}
 
 pub data BadDrawing { line_number: Int?, reason: Text }
 
 table Mistake   | message: Str {
-  unknown_line  | "a line begins with title, moves, room, door, start or treasure"
+  unknown_line  | "a line begins with title, moves, room, door, start, treasure or solution"
   mixed_indents | "indent with spaces or with tabs, but not both"
   bad_door      | "a door looks like: door red: up two rooms and into the garden"
   bad_allowance | "the allowance is 1 or more, as in: moves 5"
@@ -38,30 +43,55 @@ pub fn parse_drawing(text: Str) -> Drawing {
     }
   }
 
-  reader.finish(text) catch mistake {
+  reader.finish() catch mistake {
     fail BadDrawing { line_number: none, reason: mistake.message }
   }
 }
 
+pub fn Drawing.with_solution(self) -> Text {
+  "{@text}\nsolution\n" + @solution.map(move => "  {show_move(move)}\n").join("")
+}
+
 type Reader {
+  text: Text = "",
   tree: Tree,
   title: Text? = none,
   allowance: Size? = none,
   start: Place? = none,
   open_rooms: List<OpenRoom> = [],  // the rooms around the current line, outermost first
   indent_byte: u8? = none,
+  solution: List<Move>? = none,
+  solution_indent: Int? = none,  // set while the solution's lines are being read
 }
 
 data OpenRoom { name: Text, indent: Int }
 
 fn Reader.read_line(edit self, line: Str) {
   content = line.trim()
-  keyword = content.words().first() else return
-  if keyword.starts_with("#") { return }
+  if content.is_empty() or content.starts_with("#") { return @text.add("{line}\n") }
 
   indent = @measure_indent(line)
+  if @solution_indent is some(outer) and indent > outer and edit @solution is some(moves) {
+    return moves.push(parse_move(content))
+  }
+
+  @solution_indent = none
   @open_rooms.retain(open => open.indent < indent)
+  keyword = content.words().first() else panic("the line isn't blank")
   rest = content.trim_prefix(keyword).trim()
+  match keyword {
+    "solution" if rest.is_empty() => {
+      set_once(edit @solution, List<Move>())
+      @solution_indent = indent
+    }
+    else => {
+      @read_maze_line(keyword, rest, indent)
+      @text.add("{line}\n")
+    }
+  }
+}
+
+fn Reader.read_maze_line(edit self, keyword: Str, rest: Str, indent: Int) {
   match keyword {
     "title" => {
       if rest.is_empty() or rest.chars.any(c => c.is_unsafe_to_print()) { fail Mistake.bad_title }
@@ -110,12 +140,17 @@ fn set_once<T>(edit slot: T?, take value: T) {
   slot = value
 }
 
-fn Reader.finish(take self, text: Str) -> Drawing {
+fn Reader.finish(take self) -> Drawing {
   allowance = @allowance else fail Mistake.no_allowance
   start = @start else fail Mistake.no_start
   if not @tree.things.any((_, thing) => thing is :treasure) { fail Mistake.no_treasure }
 
   opening = Game(@tree, start, allowance)
   if opening.is_won() { fail Mistake.starts_won }
-  Drawing { text, title: @title else "The Maze of Moving Rooms", opening }
+  Drawing {
+    text: "{@text.trim_end()}\n",
+    title: @title else "The Maze of Moving Rooms",
+    opening,
+    solution: @solution else [],
+  }
 }

@@ -44,3 +44,10 @@ test "a damaged drawing is read or refused, without a panic" (position: u16, pat
   at = Int(position) % text.size
   _ = complaint("{text[..at]}{patch}{text[at + 1..]}")
 }
+
+test "a solution is kept apart from the rest, wherever it stands" {
+  drawing = parse_drawing("solution\n  walk red\n  # A hint.\n  carry c a\n" + small)
+  expect drawing.solution == [:walk("red"), :carry("c", "a")]
+  expect drawing.text == "  # A hint.\n" + small
+  expect parse_drawing(drawing.with_solution()) == drawing
+}

@@ -5,6 +5,7 @@ import printf
 import ./drawing { parse_drawing }
 import ./game { Move }
 import ./session { Session }
+import ./solutions
 import ./views
 
 // A puzzle of real folders and links, where moving a room changes where its doors lead.
@@ -17,6 +18,7 @@ type Command =
   | carry_copy(game: cli.File, room: Text, way: Text)  // walk, and take a copy of a room along
   | undo(game: cli.File)  // take back the last move
   | restart(game: cli.File)  // take back every move
+  | record(game: cli.File, drawing: cli.File)  // write a won game's moves into its drawing
 
 Command is cli.Cli { carry_copy as "copy" }
 
@@ -36,6 +38,7 @@ fn run(command: Command) {
     :carry_copy(game, room, way) => act(game.path(), :move(:carry_copy(room, way)))
     :undo(game) => act(game.path(), :undo)
     :restart(game) => act(game.path(), :restart)
+    :record(game, drawing) => record(game.path(), drawing.path())
   }
 }
 
@@ -66,6 +69,12 @@ fn show_map(opened: Session) -> Text {
   "{map}\n{views.status(opened.game)}"
 }
 
+fn record(folder: Path, file: Path) {
+  opened = session.open(folder)
+  solutions.record(opened.game, file)
+  Console.print("Recorded a solution of {views.count_moves(opened.game.moves.size)}.")
+}
+
 fn main() -> u8 {
   command = cli.read<Command>("maze") catch e { return cli.report(e) }
   run(command) catch e {
@@ -73,6 +82,7 @@ fn main() -> u8 {
       io.Error(error) => "{error}"
       drawing.BadDrawing(bad) => bad.message()
       game.Refusal(refusal) => refusal.message()
+      solutions.Unsolved(unsolved) => unsolved.message()
       session.Trouble(trouble) => trouble.message()
     }
 

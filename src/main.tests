@@ -129,3 +129,35 @@ test "whatever fails, a move is undone whole or not at all" with scenarios {
     check_all_or_nothing("undo g", reads: ["map g"])
   })
 }
+
+fn win(first_move: Str = "carry") {
+  _ = output_of("{first_move} g wardrobe window")
+  _ = output_of("walk g wardrobe")
+  _ = output_of("walk g back")
+}
+
+test "recording replaces the solution, and keeps the rest of the drawing" with scenarios {
+  with_game(() => {
+    for verb in ["carry", "copy"] {
+      _ = output_of("restart g")
+      win(first_move: verb)
+      expect output_of("record g w.maze") == "Recorded a solution of 3 moves.\n"
+      expect read_file("w.maze")
+        == "{wardrobe()}\nsolution\n  {verb} wardrobe through window\n  walk wardrobe\n  walk back\n"
+    }
+  })
+}
+
+test "only moves that win the drawing are recorded" with scenarios {
+  with_game(() => {
+    expect run_command("record g w.maze")
+      == refusal("find the treasure first, and then record how you did it")
+
+    win()
+    harder = wardrobe().replace("moves 3", "moves 2")
+    write_file("w.maze", harder)
+    expect run_command("record g w.maze")
+      == refusal("the solution fails at move 3, walk back: there are no moves left")
+    expect read_file("w.maze") == harder
+  })
+}

@@ -87,10 +87,12 @@ fn show_directions(target: Str) -> Text {
 
 pub fn status(game: Game) -> Text {
   if game.is_won() {
-    "You found the treasure in {game.moves.size.with_noun("move", "moves")}!"
+    "You found the treasure in {count_moves(game.moves.size)}!"
   } else if game.moves_left() == 0 {
     "No moves left. You can undo, or restart."
   } else {
-    "{game.moves_left().with_noun("move", "moves")} left."
+    "{count_moves(game.moves_left())} left."
   }
 }
+
+pub fn count_moves(count: Int) -> Text { count.with_noun("move", "moves") }
