@@ -1,4 +1,5 @@
 // Reads the text file that a maze is drawn in. README.md describes it.
+import codec
 import ./game { Game, Move, treasure_name }
 import ./phrases { parse_count, parse_directions, parse_move, parse_name, show_move }
 import ./tree { Place, Thing, Tree }
@@ -18,6 +19,7 @@ table Mistake   | message: Str {
   bad_door      | "a door looks like: door red: up two rooms and into the garden"
   bad_allowance | "the allowance is 1 or more, as in: moves 5"
   bad_title     | "a title is some ordinary text, as in: title The Old Castle"
+  broken_seal   | "the sealed solution is damaged"
   repeated      | "a maze has only one line like this"
   name_taken    | "this room already has something of that name"
   no_allowance  | "the maze needs an allowance, as in: moves 5"
@@ -52,6 +54,17 @@ pub fn Drawing.with_solution(self) -> Text {
   "{@text}\nsolution\n" + @solution.map(move => "  {show_move(move)}\n").join("")
 }
 
+// The seal only keeps a friend from reading the answer by accident.
+pub fn Drawing.with_sealed_solution(self) -> Text {
+  "{@text}\nsolution {codec.base64(@solution.map(show_move).join("\n"))}\n"
+}
+
+fn unseal(seal: Str) -> List<Move> {
+  bytes = codec.from_base64(seal) else fail Mistake.broken_seal
+  text = bytes.utf8() else fail Mistake.broken_seal
+  text.lines().map(line => parse_move(line)) catch _ { fail Mistake.broken_seal }
+}
+
 type Reader {
   text: Text = "",
   tree: Tree,
@@ -79,15 +92,12 @@ fn Reader.read_line(edit self, line: Str) {
   @open_rooms.retain(open => open.indent < indent)
   keyword = content.words().first() else panic("the line isn't blank")
   rest = content.trim_prefix(keyword).trim()
-  match keyword {
-    "solution" if rest.is_empty() => {
-      set_once(edit @solution, List<Move>())
-      @solution_indent = indent
-    }
-    else => {
-      @read_maze_line(keyword, rest, indent)
-      @text.add("{line}\n")
-    }
+  if keyword == "solution" {
+    set_once(edit @solution, if rest.is_empty() { List<Move>() } else { unseal(rest) })
+    @solution_indent = indent
+  } else {
+    @read_maze_line(keyword, rest, indent)
+    @text.add("{line}\n")
   }
 }
 

@@ -23,6 +23,7 @@ test "a mistake is reported with its line" {
     ("door blue up", Mistake.bad_door),
     ("moves 0", Mistake.bad_allowance),
     ("title \u{1b}[2J", Mistake.bad_title),
+    ("solution d2Fs", Mistake.broken_seal),
     ("moves 3", Mistake.repeated),
     ("  start", Mistake.repeated),
     ("door c: up", Mistake.name_taken),
@@ -50,4 +51,5 @@ test "a solution is kept apart from the rest, wherever it stands" {
   expect drawing.solution == [:walk("red"), :carry("c", "a")]
   expect drawing.text == "  # A hint.\n" + small
   expect parse_drawing(drawing.with_solution()) == drawing
+  expect parse_drawing(drawing.with_sealed_solution()) == drawing
 }

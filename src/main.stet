@@ -2,11 +2,16 @@
 import cli
 import io
 import printf
-import ./drawing { parse_drawing }
+import ./drawing { Drawing, parse_drawing }
 import ./game { Move }
 import ./session { Session }
 import ./solutions
 import ./views
+
+// A maze is shared only after its solution has been replayed to the treasure.
+claim before io.save_new(_, saved, _) {
+  any solutions.check(text) returned _ { text.bytes == saved }
+}
 
 // A puzzle of real folders and links, where moving a room changes where its doors lead.
 type Command =
@@ -19,6 +24,8 @@ type Command =
   | undo(game: cli.File)  // take back the last move
   | restart(game: cli.File)  // take back every move
   | record(game: cli.File, drawing: cli.File)  // write a won game's moves into its drawing
+  | check(drawing: cli.File)  // replay a drawing's solution, without showing it
+  | share(drawing: cli.File, new_file: cli.File)  // check a drawing, and save a copy for a friend
 
 Command is cli.Cli { carry_copy as "copy" }
 
@@ -28,8 +35,8 @@ type Action = map | look | move(Move) | undo | restart
 fn run(command: Command) {
   match command {
     :build(drawing, game) => {
-      session.build(game.path(), parse_drawing(io.read_text(drawing.path())))
-      act(game.path(), :map)
+      built = session.build(game.path(), read_drawing(drawing.path()))
+      Console.print(respond(built, :map))
     }
     :map(game) => act(game.path(), :map)
     :look(game) => act(game.path(), :look)
@@ -39,8 +46,18 @@ fn run(command: Command) {
     :undo(game) => act(game.path(), :undo)
     :restart(game) => act(game.path(), :restart)
     :record(game, drawing) => record(game.path(), drawing.path())
+    :check(drawing) => {
+      won = solutions.check(io.read_text(drawing.path()))
+      Console.print("The solution reaches the treasure in {views.count_moves(won.moves.size)}.")
+    }
+    :share(drawing, new_file) => {
+      solutions.share(read_drawing(drawing.path()), new_file.path())
+      Console.print("The solution works. Give {new_file} to a friend!")
+    }
   }
 }
+
+fn read_drawing(file: Path) -> Drawing { parse_drawing(io.read_text(file)) }
 
 fn act(folder: Path, action: Action) {
   // The game is unlocked before the printing, so that a pager doesn't hold up other commands.

@@ -161,3 +161,34 @@ test "only moves that win the drawing are recorded" with scenarios {
     expect read_file("w.maze") == harder
   })
 }
+
+test "a shared maze is the same maze, with its solution sealed" with scenarios {
+  with_game(() => {
+    opening = output_of("map g")
+    win()
+    _ = output_of("record g w.maze")
+    _ = output_of("share w.maze gift.maze")
+    expect read_file("gift.maze") is some(gift) and not gift.contains("carry")
+    expect output_of("check gift.maze") == "The solution reaches the treasure in 3 moves.\n"
+    expect output_of("build gift.maze h") == opening
+    expect run_command("share w.maze w.maze").exit_code == 1
+    expect read_file("w.maze") is some(original) and original.contains("carry")
+  })
+}
+
+test "a maze isn't shared unless its solution works" with scenarios {
+  solved = wardrobe() + "solution\n carry wardrobe window\n walk wardrobe\n walk back\n"
+  (text, message) = each(
+    (wardrobe(), "this maze has no solution yet, so win it and record how"),
+    (solved.replace("walk back", ""), "the solution ends without reaching the treasure"),
+    (solved.replace("moves 3", "moves 2"), "move 3, walk back: there are no moves left"),
+    (solved.replace("room garden", "room yard"), "there's no room /castle/garden"),
+    (solved + " walk on", "move 4, walk on: the treasure has already been found"),
+  )
+  with_drawing(() => {
+    write_file("w.maze", text)
+    outcome = run_command("share w.maze gift.maze")
+    expect outcome.exit_code == 1 and outcome.stderr.ends_with("{message}\n")
+    expect read_file("gift.maze") is none
+  })
+}

@@ -50,9 +50,11 @@ pub type Session {
   pub readonly real_tree: Tree,  // the game's tree, unless someone has changed the folders by hand
 }
 
-pub fn build(path: Path, drawing: Drawing) {
+pub fn build(path: Path, drawing: Drawing) -> Session {
+  claim if succeeds { identical(result.game, drawing.opening) }
+
   folder = io.Folder.open_or_create(path)
-  _lock = folder.lock()
+  lock = folder.lock()
 
   // A build that was cut short leaves only the game's own folder.
   if folder.list_names().any(name => name != own_folder) { fail Trouble.folder_in_use }
@@ -62,6 +64,8 @@ pub fn build(path: Path, drawing: Drawing) {
   folders.write_room(folder, scratch_path, drawing.opening.tree, [])
   folder.save(saved_path, json.encode(Saved { drawing: drawing.text }))
   folder.rename_new(scratch_path, rooms_path)
+  real_tree = folders.read_tree(folder, rooms_path)
+  Session { folder, lock, drawing, game: drawing.opening, real_tree }
 }
 
 pub fn open(path: Path) -> Session {
@@ -103,6 +107,8 @@ fn Session.recover(edit self, unsettled: Move) {
 
 pub fn Session.play(edit self, move: Move) {
   claim if succeeds { @real_tree == @game.tree }
+  claim if succeeds { @game.moves == old @game.moves + [move] }
+  claim @game.allowance == old @game.allowance
 
   @check_untouched()
 

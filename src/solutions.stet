@@ -1,14 +1,20 @@
-// Recording a maze's solution.
+// Recording a maze's solution, and sharing a maze whose solution works.
 import io
 import ./drawing { Drawing, parse_drawing }
 import ./game { Game, Move, Refusal }
 import ./phrases { show_move }
+import ./session
 
-pub type Unsolved = game_not_won | refused(number: Int, move: Move, refusal: Refusal) | stops_short
+pub type Unsolved =
+  | game_not_won
+  | none_recorded
+  | refused(number: Int, move: Move, refusal: Refusal)
+  | stops_short
 
 pub fn Unsolved.message(self) -> Text {
   match self {
     :game_not_won => "find the treasure first, and then record how you did it"
+    :none_recorded => "this maze has no solution yet, so win it and record how"
     :refused(number, move, refusal) =>
       "the solution fails at move {number}, {show_move(move)}: {refusal.message()}"
     :stops_short => "the solution ends without reaching the treasure"
@@ -37,4 +43,44 @@ fn replay_in_memory(drawing: Drawing) {
   }
 
   if not game.is_won() { fail Unsolved.stops_short }
+}
+
+// Saves a copy of a drawing for a friend. What's replayed is the very text that they'll get.
+pub fn share(drawing: Drawing, file: Path) {
+  claim never uses files except [check, io.save_new]
+
+  sealed = drawing.with_sealed_solution()
+  _ = check(sealed)
+  io.save_new(file, sealed)
+}
+
+// Returns the won game that this drawing's solution ends in.
+pub fn check(text: Str) -> Game {
+  claim if succeeds { is_won_by_solution(result, parse_drawing(text)) }
+
+  drawing = parse_drawing(text)
+  io.with_temp_folder(folder => replay_in_folders(drawing, folder))
+}
+
+spec fn is_won_by_solution(game: Game, drawing: Drawing) -> Bool {
+  game.tree.things.get(game.here + ["treasure.txt"]) == :treasure
+    and game.moves == drawing.opening.moves + drawing.solution
+    and drawing.solution.size <= drawing.opening.allowance
+}
+
+fn replay_in_folders(drawing: Drawing, folder: Path) -> Game {
+  claim if succeeds { is_won_by_solution(result, drawing) }
+
+  if drawing.solution.is_empty() { fail Unsolved.none_recorded }
+
+  var replay = session.build(folder, drawing)
+  for index, move in drawing.solution {
+    invariant replay.game.moves == drawing.opening.moves + drawing.solution[..index]
+    invariant replay.game.allowance == drawing.opening.allowance
+
+    replay.play(move) catch Refusal(refusal) { fail Unsolved.refused(index + 1, move, refusal) }
+  }
+
+  if not replay.game.is_won() { fail Unsolved.stops_short }
+  replay.game
 }
