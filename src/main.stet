@@ -3,8 +3,9 @@ import cli
 import io
 import printf
 import ./drawing { Drawing, parse_drawing }
-import ./game { Move }
-import ./session { Session }
+import ./game
+import ./player { act }
+import ./session
 import ./solutions
 import ./views
 
@@ -16,6 +17,7 @@ claim before io.save_new(_, saved, _) {
 // A puzzle of real folders and links, where moving a room changes where its doors lead.
 type Command =
   | build(drawing: cli.File, game: cli.File)  // build a drawn maze in a new folder
+  | play(game: cli.File)  // play at a prompt
   | map(game: cli.File)  // show every room, and where each door leads
   | look(game: cli.File)  // show the room that you're in
   | walk(game: cli.File, way: Text)  // go through a door, or into a room inside yours
@@ -29,15 +31,13 @@ type Command =
 
 Command is cli.Cli { carry_copy as "copy" }
 
-// What a player can ask of a game that's been built.
-type Action = map | look | move(Move) | undo | restart
-
 fn run(command: Command) {
   match command {
     :build(drawing, game) => {
       built = session.build(game.path(), read_drawing(drawing.path()))
-      Console.print(respond(built, :map))
+      Console.print(player.show_map(built))
     }
+    :play(game) => player.play(game.path())
     :map(game) => act(game.path(), :map)
     :look(game) => act(game.path(), :look)
     :walk(game, way) => act(game.path(), :move(:walk(way)))
@@ -58,33 +58,6 @@ fn run(command: Command) {
 }
 
 fn read_drawing(file: Path) -> Drawing { parse_drawing(io.read_text(file)) }
-
-fn act(folder: Path, action: Action) {
-  // The game is unlocked before the printing, so that a pager doesn't hold up other commands.
-  Console.print(respond(session.open(folder), action))
-}
-
-fn respond(take opened: Session, action: Action) -> Text {
-  match action {
-    :map => return show_map(opened)
-    :look => opened.check_untouched()
-    :move(move) => opened.play(move)
-    :undo => opened.undo()
-    :restart => opened.restart()
-  }
-
-  views.look(opened.game)
-}
-
-// The map is drawn from the real folders, so it's true even after they were changed by hand.
-fn show_map(opened: Session) -> Text {
-  map = "{opened.drawing.title}\n{views.draw_map(opened.real_tree, opened.game.here)}"
-  opened.check_untouched() catch trouble {
-    return "{map}\nCareful: {printf.replace_control_chars(trouble.message())}"
-  }
-
-  "{map}\n{views.status(opened.game)}"
-}
 
 fn record(folder: Path, file: Path) {
   opened = session.open(folder)
