@@ -14,7 +14,7 @@ import struct
 import subprocess
 from collections import Counter
 
-ROOMS = ["a", "b", "c"]
+ROOMS = ["a", "b", "c", "d"]
 DOORS = ["x", "y", "z"]
 OPENAT2, RESOLVE_BENEATH = 437, 8
 libc = ctypes.CDLL(None, use_errno=True)
@@ -91,7 +91,7 @@ def random_room(rng, depth):
         steps += [rng.choice(["up"] + [f"into {name}" for name in ROOMS * 2 + DOORS])
                   for _ in range(rng.randint(0 if steps else 1, 2))]
         yield f"{indent}door {door}: {', '.join(steps)}"
-    for room in rng.sample(ROOMS, [3, 2, 1, 0][depth]):
+    for room in rng.sample(ROOMS, [4, 2, 1, 0][depth]):
         yield f"{indent}room {room}"
         yield from random_room(rng, depth + 1)
 
@@ -120,7 +120,9 @@ def play_random_maze(seed):
     for _ in range(30):
         legal = legal_moves(twin, here)
         any_move = list(itertools.product(["walk", "carry", "copy"], ROOMS, ROOMS + DOORS))
-        verb, room, way = move = rng.choice(list(legal) if legal and rng.random() < 0.7 else any_move)
+        with_a_room = [move for move in legal if move[0] != "walk"]
+        choices = rng.choice([any_move, list(legal), with_a_room, with_a_room])
+        verb, room, way = move = rng.choice(choices or list(legal) or any_move)
         is_legal = move in legal
 
         before = (maze("look", game), snapshot(top, with_inodes=True))
