@@ -1,0 +1,32 @@
+#!/bin/sh
+# Plays README.md's example, checks the mazes that come with a solution, and tries large mazes.
+set -e
+mazes=$(dirname "$0")/../mazes
+
+cp "$mazes/wardrobe.maze" ours.maze
+"$PROGRAM" build ours.maze game
+"$PROGRAM" carry game wardrobe window
+test -f game/rooms/castle/tower/wardrobe/back/treasure.txt
+"$PROGRAM" walk game wardrobe
+"$PROGRAM" walk game back
+"$PROGRAM" record game ours.maze
+"$PROGRAM" share ours.maze gift.maze
+
+mkdir temporary
+for maze in gift.maze "$mazes/lanterns.maze" "$mazes/lighthouse.maze"; do
+  TMPDIR=$PWD/temporary "$PROGRAM" check "$maze"
+done
+rmdir temporary
+
+# The box holds 2,000 rooms, and a nest of rooms whose path is longer than Linux takes in one call.
+{
+  printf 'moves 1\nroom vault\n treasure\nroom hall\n start\n door out: up into vault\n room box\n'
+  for number in $(seq 2000); do printf '  room r%s\n   door back: up\n' "$number"; done
+  for depth in $(seq 2 30); do printf '%*sroom %0250d\n' "$depth" '' 0; done
+} > large.maze
+"$PROGRAM" build large.maze large > before
+for verb in carry copy; do
+  "$PROGRAM" "$verb" large box out | grep 'found the treasure'
+  "$PROGRAM" undo large
+  "$PROGRAM" map large | cmp - before
+done
