@@ -66,6 +66,16 @@ pub fn Game.play(edit self, move: Move) -> Change {
     succeeds == ((old self).moves_left() > 0 and not (old self).is_won())
   }
 
+  // The room that the player named goes, or is copied, from where they were to where they are.
+  claim if succeeds {
+    match (move, result) {
+      (:walk(_), :nothing) => true
+      (:carry(room, _), :relocate(from, to)) | (:carry_copy(room, _), :duplicate(from, to)) =>
+        from == old @here + [room] and to == @here + [room]
+      else => false
+    }
+  }
+
   // The change is all that happened to the tree, and its reverse gives back the exact tree.
   claim if succeeds { turns_into(old @tree, result, @tree) }
   claim if succeeds { turns_into(@tree, result.reversed(), old @tree) }
