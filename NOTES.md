@@ -7,6 +7,8 @@
   Otherwise the treasure could always be reached without a door.
 - Is a door that leaves the maze still a real link? Here it is, since carrying its room may bring
   it back inside. The program never follows it out, but a shell's `cd` will.
+- Should a maze have a largest size? The spec gives none, so there's none. Copies of copies grow
+  quickly, so `check` on a stranger's maze could fill the temporary folder.
 
 ## Rules that must always hold
 1. The map always agrees with where the real links lead.
@@ -15,4 +17,24 @@
 4. I never get more moves than the maze allows, and a move that's refused changes nothing.
 5. Undo gives me back the exact tree.
 6. A maze is shared only after its recorded solution has replayed to the treasure.
-7. A crash never leaves half a move, and the game never removes anything that I put in a room.
+7. A crash never leaves half a move, and undo never removes anything that I've left in a room.
+
+## Other rules
+- Linux follows at most 40 links in a path, so a door that needs more is a wall, as a loop is.
+- A door that steps outside the maze is a wall even if it would come back, and so is an absolute link.
+- The top of the maze, `/`, is a room too. Lines that aren't inside a room belong to it.
+- A room can't be carried or copied into itself, or to a room that has something of its name.
+- A maze may have several treasures, and any of them wins. After a win there are no more moves,
+  but undo works.
+- The exact tree means every name, kind of file, link target and treasure. Undo doesn't put back
+  folders' times, and a copy gets new times and the usual permissions.
+- If the folders were changed by hand, even by one extra file, `map` shows them as they are. `look`,
+  moves and undo list the differences, and are refused until those are put back. A change by hand
+  in the middle of a command isn't guarded against.
+- `restart` undoes one move at a time, so one that's interrupted leaves some moves made.
+- `build` needs a new or empty folder, and `share` never replaces a file.
+- `record` refuses moves that don't win the drawing as it's now written.
+- Comments stay in a shared maze, so they can hold hints.
+- Capitals matter in names. A name can't begin with `-`, or be the, and, then, into or through.
+- A drawing is indented with spaces or with tabs, and not both.
+- A command exits with 1 if it's refused or fails, and with 2 for a wrong command line.

@@ -1,4 +1,99 @@
 # The Maze of Moving Rooms
 
-A puzzle built from real folders and relative links, where carrying a room somewhere else changes
-where all its doors lead.
+A puzzle for Linux, built from real folders and relative links. A door only knows its directions,
+such as "up two rooms and into the garden", so carrying a room somewhere else changes where all its
+doors lead.
+
+    stet build && cp tmp/main maze
+    cp mazes/wardrobe.maze ours.maze
+    ./maze build ours.maze game
+
+```
+The Wandering Wardrobe
+/
+├─ castle/
+│  ├─ garden/
+│  │  └─ ★ the treasure
+│  └─ tower/
+│     └─ slide (up 2, into house, into bedroom) → /house/bedroom
+└─ house/
+   └─ bedroom/  ◀ you are here
+      ├─ mirror (into mirror) ✗ wall: it goes round and round
+      ├─ skylight (up 3) ✗ wall: it would leave the maze
+      ├─ window (up 2, into castle, into tower) → /castle/tower
+      └─ wardrobe/
+         └─ back (up 2, into garden) ✗ wall: there's no room /house/garden
+3 moves left.
+```
+
+## Playing
+`./maze play game` gives you a prompt. Reach the treasure before your moves run out.
+
+| Type | To |
+|-|-|
+| `walk window` | go through a door, or into a room that's inside yours |
+| `carry wardrobe through window` | walk, and take along a room that's inside yours |
+| `copy wardrobe through window` | walk, and take along a copy of it |
+| `look`, `map` | see your room, or the whole maze |
+| `undo`, `restart` | get back one move, or all of them |
+
+Each is a command too, and the rooms are really there, in game/rooms:
+
+    ./maze carry game wardrobe window
+    ls game/rooms/castle/tower/wardrobe/back/
+    ./maze walk game wardrobe
+    ./maze walk game back
+
+A door is a wall if it would leave the maze, goes round and round, or names a room that isn't
+there. Bumping into one costs nothing. Your shell doesn't know about walls, so `cd` through the
+skylight really does take you out of the maze.
+
+Next, try mazes/lanterns.maze and mazes/lighthouse.maze.
+
+## Drawing a maze
+Indent a line to put it inside a room. A maze needs `moves`, a `start` and a `treasure`.
+
+    title Our First Maze
+    moves 2
+
+    # A line like this is a comment.
+    room hall
+      start
+      room cupboard
+        door secret: up two rooms and into the garden
+    room garden
+      treasure
+
+Directions start from the door's own room, and are made of `up`, `up 2` (or `up two rooms`),
+`into ROOM` and `through DOOR`. A name is one word of letters, digits, `-`, `_` or emoji.
+
+## Sharing it
+Win your maze, record how, and share it:
+
+    ./maze record game ours.maze
+    ./maze share ours.maze gift.maze
+    ./maze check gift.maze
+
+`record` writes your moves at the end of the drawing. `share` replays them in a freshly built maze,
+and only if they win does it save gift.maze, with the solution scrambled. Your friend can `check`
+that it can be won without seeing how.
+
+## What's proved, and what isn't
+Proved, of the maze as the program holds it in memory:
+- Following a door always ends, and ends where our statement of Linux's rules for links says. A
+  door that leaves the maze or loops is a wall, and the player is always in a room of the maze.
+- Carrying or copying a room brings all that's in it, with the same directions on every door, and
+  changes nothing else. Reversing that change gives back the exact tree.
+- Nobody gets more moves than the allowance, and a refused move changes nothing.
+
+Checked on every call, and proved not to be skipped:
+- After each move and undo, the real folders are read back and have to be exactly that tree.
+- `share` saves only a text whose solution it has just replayed to the treasure, within the
+  allowance.
+
+Only tested:
+- That the printed map agrees with the real links. Random games are compared with the kernel's own
+  answers, and with `mv` and `cp -a`. Their undos are compared down to the inode numbers.
+- That a crash, a power cut, a full disk or a second command never leaves half a move.
+- That undo never removes a file of yours.
+- Reading drawings, link targets and folders, and recording a solution.
