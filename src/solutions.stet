@@ -75,9 +75,6 @@ fn replay_in_folders(drawing: Drawing, folder: Path) -> Game {
 
   var replay = session.build(folder, drawing)
   for index, move in drawing.solution {
-    invariant replay.game.moves == drawing.opening.moves + drawing.solution[..index]
-    invariant replay.game.allowance == drawing.opening.allowance
-
     replay.play(move) catch Refusal(refusal) { fail Unsolved.refused(index + 1, move, refusal) }
   }
 

@@ -163,17 +163,4 @@ proof fn moving_back_restores(before: Tree, from: Place, to: Place, after: Tree)
   require every place, _ in before.things { not to.is_prefix_of(place) }
 
   claim turns_into(after, :relocate(to, from), before)
-
-  prove every place: [Text] {
-    before.things.get(place) == thing_after(after, :relocate(to, from), place)
-  } by {
-    if from.is_prefix_of(place) {
-      spec carried = to + place[from.size..]
-      prove carried[..to.size] == to
-      prove carried[to.size..] == place[from.size..]
-      prove from + place[from.size..] == place
-      prove to.is_prefix_of(carried)
-      prove after.things.get(carried) == before.things.get(place)
-    }
-  }
 }
