@@ -86,10 +86,11 @@ Proved, of the maze as the program holds it in memory:
   changes nothing else. Reversing that change gives back the exact tree.
 - Nobody gets more moves than the allowance, and a refused move changes nothing.
 
-Checked on every call, and proved not to be skipped:
-- After each move and undo, the real folders are read back and have to be exactly that tree.
+Checked on every call:
+- Before a move or an undo, and again if it changed them, the real folders are read back and have
+  to be exactly the game's tree.
 - `share` saves only a text whose solution it has just replayed to the treasure, within the
-  allowance.
+  allowance. It's proved that this check can't be skipped.
 
 Only tested:
 - That the printed map agrees with the real links. Random games are compared with the kernel's own
