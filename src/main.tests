@@ -148,6 +148,51 @@ test "recording replaces the solution, and keeps the rest of the drawing" with s
   })
 }
 
+test "a drawing that's indented with tabs is recorded and shared" with scenarios {
+  ours = """
+    title Our First Maze
+    moves 2
+
+    room hall
+    \tstart
+    \troom cupboard
+    \t\tdoor secret: up two rooms and into the garden
+    room garden
+    \ttreasure
+
+    """
+  recorded = "{ours}\nsolution\n\twalk cupboard\n\twalk secret\n"
+  with_drawing(() => {
+    write_file("ours.maze", ours)
+    expect output_of("build ours.maze game") == """
+      Our First Maze
+      /
+      ├─ garden/
+      │  └─ ★ the treasure
+      └─ hall/  ◀ you are here
+         └─ cupboard/
+            └─ secret (up 2, into garden) → /garden
+      2 moves left.
+
+      """
+    expect output_of("walk game cupboard")
+      == "You are in /hall/cupboard.\n  secret (up 2, into garden) → /garden\n1 move left.\n"
+    expect output_of("walk game secret")
+      == "You are in /garden.\n  ★ the treasure\nYou found the treasure in 2 moves!\n"
+
+    // The file has no solution at first, and then a readable one.
+    for _ in 0..2 {
+      expect output_of("record game ours.maze") == "Recorded a solution of 2 moves.\n"
+    }
+
+    expect output_of("share ours.maze gift.maze")
+      == "The solution works. Give gift.maze to a friend!\n"
+    expect output_of("record game gift.maze") == "Recorded a solution of 2 moves.\n"
+    expect output_of("check gift.maze") == "The solution reaches the treasure in 2 moves.\n"
+    expect read_file("ours.maze") == recorded and read_file("gift.maze") == recorded
+  })
+}
+
 test "only moves that win the drawing are recorded" with scenarios {
   with_game(() => {
     expect run_command("record g w.maze")
