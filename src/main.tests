@@ -3,6 +3,7 @@ import server/scenarios {
   CommandResult, check_all_or_nothing, check_concurrent, read_file, run_command, write_file,
 }
 import ./helpers { wardrobe }
+import ./layouts { Layout }
 
 fn with_drawing(scene: fn()) {
   scenarios.run(main, autostart: false, files: [("w.maze", wardrobe().bytes)], scene)
@@ -190,6 +191,33 @@ test "a drawing that's indented with tabs is recorded and shared" with scenarios
     expect output_of("record game gift.maze") == "Recorded a solution of 2 moves.\n"
     expect output_of("check gift.maze") == "The solution reaches the treasure in 2 moves.\n"
     expect read_file("ours.maze") == recorded and read_file("gift.maze") == recorded
+  })
+}
+
+// What a text's lines say, whatever their layout.
+fn wording(text: Str) -> List<Text> {
+  text.lines().filter(line => not line.is_blank()).map(line => "{line.trim()}")
+}
+
+test "however it's typed, a recorded drawing is the same maze, and can be shared" (layout: Layout)
+    with scenarios {
+  solution = "\nsolution\n  carry wardrobe through window\n  walk wardrobe\n  walk back\n"
+  unsolved = Layout { ..layout, old_solution: :absent }.typed()
+  with_drawing(() => {
+    write_file("w.maze", layout.typed())
+    opening = output_of("build w.maze g")
+    win()
+    expect output_of("record g w.maze") == "Recorded a solution of 3 moves.\n"
+    recorded = read_file("w.maze") else panic("the drawing is still there")
+    expect wording(recorded) == wording(unsolved + solution)
+    if layout.blank is :space {
+      expect recorded == "{unsolved.lines().join("\n").trim_end()}\n{solution}"
+    }
+
+    expect output_of("build w.maze h") == opening
+    _ = output_of("check w.maze")
+    _ = output_of("share w.maze gift.maze")
+    _ = output_of("record g w.maze")
   })
 }
 

@@ -27,13 +27,26 @@ pub fn record(won: Game, file: Path) {
 
   io.update(file, contents => {
     bytes = contents else fail io.error(file, :missing)
-    var drawing = parse_drawing(bytes.utf8() else fail io.error(file, :not_utf8))
-    drawing.solution = won.moves
-
-    // The file may have been edited since the game was built, or may be another maze.
-    replay_in_memory(drawing)
-    drawing.with_solution().into_bytes()
+    with_moves(bytes.utf8() else fail io.error(file, :not_utf8), won.moves).into_bytes()
   })
+}
+
+// A drawing's text with these moves as its solution, provided that they win.
+fn with_moves(text: Str, moves: List<Move>) -> Text {
+  // The new text can be read, and is the same maze with that solution.
+  claim if succeeds { parse_drawing(result) succeeds }
+  claim if succeeds {
+    parse_drawing(result).title == parse_drawing(text).title
+      and parse_drawing(result).opening == parse_drawing(text).opening
+      and parse_drawing(result).solution == moves
+  }
+
+  var drawing = parse_drawing(text)
+  drawing.solution = moves
+
+  // The file may have been edited since the game was built, or may be another maze.
+  replay_in_memory(drawing)
+  drawing.with_solution()
 }
 
 fn replay_in_memory(drawing: Drawing) {
