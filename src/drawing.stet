@@ -5,7 +5,8 @@ import ./phrases { parse_count, parse_directions, parse_move, parse_name, show_m
 import ./tree { Place, Thing, Tree }
 
 pub data Drawing {
-  text: Text,  // as it was written, less the solution
+  text: Text,         // as it was written, less the solution
+  indent_char: Char,  // what the text is indented with
   title: Text,
   opening: Game,
   solution: List<Move>,  // empty if none has been recorded
@@ -51,7 +52,8 @@ pub fn parse_drawing(text: Str) -> Drawing {
 }
 
 pub fn Drawing.with_solution(self) -> Text {
-  "{@text}\nsolution\n" + @solution.map(move => "  {show_move(move)}\n").join("")
+  indent = if @indent_char == ' ' { "  " } else { "{@indent_char}" }
+  "{@text}\nsolution\n" + @solution.map(move => "{indent}{show_move(move)}\n").join("")
 }
 
 // The seal only keeps a friend from reading the answer by accident.
@@ -159,6 +161,7 @@ fn Reader.finish(take self) -> Drawing {
   if opening.is_won() { fail Mistake.starts_won }
   Drawing {
     text: "{@text.trim_end()}\n",
+    indent_char: Char(@indent_byte else panic("the start or the treasure is indented")),
     title: @title else "The Maze of Moving Rooms",
     opening,
     solution: @solution else [],

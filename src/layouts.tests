@@ -16,7 +16,7 @@ pub data Layout {
 pub type Few = Int where 0 <= it <= 2
 pub type Step = Int where 1 <= it <= 4
 pub type OldSolution = absent | readable | sealed
-pub data Comment { at: u8, blank: Blank, indent: Few }
+pub data Comment { at: u8, blank: Blank, indent: Few, is_empty_line: Bool }
 
 pub table Blank   | text: Str {
   space           | " "
@@ -28,7 +28,7 @@ pub table Blank   | text: Str {
 pub table LineEnd | text: Str {
   unix            | "\n"
   windows         | "\r\n"
-  untidy          | " \t\r\r\n\n"
+  untidy          | " \t\r\r\n"
 }
 
 fn Layout.line(self, depth: Int, content: Str) -> Text {
@@ -46,7 +46,8 @@ pub fn Layout.typed(self) -> Text {
     if has_solution and @old_solution is :readable { lines.push(@line(depth, "solution")) }
     for number, comment in @comments {
       if index == Int(comment.at) % originals.size {
-        lines.push("{comment.blank.text.repeat(comment.indent)}# Hint {number}.")
+        words = if comment.is_empty_line { "" } else { "# Hint {number}." }
+        lines.push(comment.blank.text.repeat(comment.indent) + words)
       }
     }
 

@@ -235,6 +235,29 @@ test "only moves that win the drawing are recorded" with scenarios {
   })
 }
 
+test "a drawing that record refuses is untouched" with scenarios {
+  tabbed = wardrobe().replace("  ", "\t")
+  (text, message) = each(
+    (tabbed + "  room shed\n", "line 19: indent with spaces or with tabs, but not both"),
+    (tabbed + "solution\n  walk x\n", "line 20: indent with spaces or with tabs, but not both"),
+    (tabbed + "solution d2Fs\n", "line 19: the sealed solution is damaged"),
+    (tabbed.replace("\t\ttreasure", "treasure"), "the solution ends without reaching the treasure"),
+  )
+  with_game(() => {
+    win()
+    write_file("w.maze", text)
+    expect run_command("record g w.maze") == refusal(message)
+    expect read_file("w.maze") == text
+  })
+}
+
+test "whatever fails, a solution is recorded whole or not at all" with scenarios {
+  with_game(() => {
+    win()
+    check_all_or_nothing("record g w.maze")
+  })
+}
+
 test "a shared maze is the same maze, with its solution sealed" with scenarios {
   with_game(() => {
     opening = output_of("map g")

@@ -46,7 +46,18 @@ fn with_moves(text: Str, moves: List<Move>) -> Text {
 
   // The file may have been edited since the game was built, or may be another maze.
   replay_in_memory(drawing)
-  drawing.with_solution()
+
+  // This text replaces what may be the only copy of the drawing.
+  recorded = drawing.with_solution()
+  if not reads_as(recorded, drawing) { panic("a drawing reads back as it was written") }
+  recorded
+}
+
+fn reads_as(text: Str, drawing: Drawing) -> Bool {
+  again = parse_drawing(text) catch _ { return false }
+  again.title == drawing.title
+    and again.opening == drawing.opening
+    and again.solution == drawing.solution
 }
 
 fn replay_in_memory(drawing: Drawing) {
