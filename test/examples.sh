@@ -30,3 +30,9 @@ for verb in carry copy; do
   "$PROGRAM" undo large
   "$PROGRAM" map large | cmp - before
 done
+
+# The same maze, with a tab for each space of its indents.
+sed ':again; s/^\(\t*\) /\1\t/; t again' large.maze > tabbed.maze
+"$PROGRAM" carry large box out
+"$PROGRAM" record large tabbed.maze
+"$PROGRAM" share tabbed.maze large-gift.maze
