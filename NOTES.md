@@ -1,14 +1,7 @@
 # Notes
 
 ## Open questions
-- Which rooms can the player carry? The spec doesn't say. Here it's any room directly inside the
-  player's own, and the player takes it one step, as `mv ROOM WAY/ && cd WAY` would.
-- Can the player walk without a door? Here, into a room inside their own, but never out of one.
-  Otherwise the treasure could always be reached without a door.
-- Is a door that leaves the maze still a real link? Here it is, since carrying its room may bring
-  it back inside. The program never follows it out, but a shell's `cd` will.
-- Should a maze have a largest size? The spec gives none, so there's none. Copies of copies grow
-  quickly, so `check` on a stranger's maze could fill the temporary folder.
+None.
 
 ## Rules that must always hold
 1. The map always agrees with where the real links lead.
@@ -18,8 +11,17 @@
 5. Undo gives me back the exact tree.
 6. A maze is shared only after its recorded solution has replayed to the treasure.
 7. A crash never leaves half a move, and undo never removes anything that I've left in a room.
+8. Whenever `record` says that it has recorded my solution, the file that it leaves is the same
+   maze, with that solution, and can be shared.
+9. If `record` refuses, my drawing is untouched.
 
 ## Other rules
+- The player carries a room that's directly inside their own, one step a move, as
+  `mv ROOM WAY/ && cd WAY` would.
+- Without a door, the player walks into an inner room, but never out.
+- A door that leaves the maze stays a real link, since carrying its room may bring it back inside.
+  The program never follows it out.
+- A maze has no largest size.
 - Linux follows at most 40 links in a path, so a door that needs more is a wall, as a loop is.
 - A door that steps outside the maze is a wall even if it would come back, and so is an absolute link.
 - The top of the maze, `/`, is a room too. Lines that aren't inside a room belong to it.
@@ -34,7 +36,9 @@
 - `restart` undoes one move at a time, so one that's interrupted leaves some moves made.
 - `build` needs a new or empty folder, and `share` never replaces a file.
 - `record` refuses moves that don't win the drawing as it's now written.
+- `record` indents each move with two spaces, or with one tab if the drawing has tabs. It saves with
+  Linux's line ends and no byte-order mark.
 - Comments stay in a shared maze, so they can hold hints.
 - Capitals matter in names. A name can't begin with `-`, or be the, and, then, into or through.
-- A drawing is indented with spaces or with tabs, and not both.
+- A drawing is indented with spaces or with tabs, and not both. Comments and empty lines don't count.
 - A command exits with 1 if it's refused or fails, and with 2 for a wrong command line.

@@ -51,7 +51,8 @@ skylight really does take you out of the maze.
 Next, try mazes/lanterns.maze and mazes/lighthouse.maze.
 
 ## Drawing a maze
-Indent a line to put it inside a room. A maze needs `moves`, a `start` and a `treasure`.
+Indent a line to put it inside a room, with spaces or with tabs but not both. A maze needs `moves`,
+a `start` and a `treasure`.
 
     title Our First Maze
     moves 2
@@ -74,9 +75,13 @@ Win your maze, record how, and share it:
     ./maze share ours.maze gift.maze
     ./maze check gift.maze
 
-`record` writes your moves at the end of the drawing. `share` replays them in a freshly built maze,
-and only if they win does it save gift.maze, with the solution scrambled. Your friend can `check`
-that it can be won without seeing how.
+`record` writes your moves at the end of the drawing, one to a line, in place of any earlier
+solution, and keeps your comments. `share` replays them in a freshly built maze, and only if they
+win does it save gift.maze, with the solution scrambled. Your friend can `check` that it can be won
+without seeing how.
+
+**Careful: checking a stranger's maze can fill the temporary folder.** `check` and `share` build the
+maze there, a maze has no largest size, and copies of copies grow quickly.
 
 ## What's proved, and what isn't
 Proved, of the maze as the program holds it in memory:
@@ -89,6 +94,8 @@ Proved, of the maze as the program holds it in memory:
 Checked on every call:
 - Before a move or an undo, and again if it changed them, the real folders are read back and have
   to be exactly the game's tree.
+- Before `record` saves its text, it reads it back, and that has to give the same title, rooms,
+  doors, treasures, start and allowance, with the game's moves as the solution.
 - `share` saves only a text whose solution it has just replayed to the treasure, within the
   allowance. It's proved that this check can't be skipped.
 
@@ -97,4 +104,6 @@ Only tested:
   answers, and with `mv` and `cp -a`. Their undos are compared down to the inode numbers.
 - That a crash, a power cut, a full disk or a second command never leaves half a move.
 - That undo never removes a file of yours.
-- Reading drawings, link targets and folders, and recording a solution.
+- That `record` keeps your comments, that the file it leaves can be shared, and that a drawing it
+  refuses is untouched.
+- Reading drawings, link targets and folders.
