@@ -54,17 +54,34 @@ pub fn Game.is_won(self) -> Bool { @tree.things.get(@here + [treasure_name]) == 
 
 pub fn Game.moves_left(self) -> Int { @allowance - @moves.size }
 
+pub spec fn is_at_treasure(game: Game) -> Bool {
+  game.tree.things.get(game.here + ["treasure.txt"]) == :treasure
+}
+
+// A way that the map shows as open can be taken while the game lasts. Any room inside the player's
+// own can come along, unless it would go inside itself or onto something of its name.
+pub spec fn is_legal(game: Game, move: Move) -> Bool {
+  if is_at_treasure(game) or game.moves.size >= game.allowance { return false }
+
+  match move {
+    :walk(way) => follow(game.tree, game.here, way) is :room(_)
+    :carry(room, way) | :carry_copy(room, way) => follow(game.tree, game.here, way) is :room(there)
+      and game.tree.things.get(game.here + [room]) == :room
+      and not (game.here + [room]).is_prefix_of(there)
+      and game.tree.things.get(there + [room]) is none
+  }
+}
+
 // Makes a move, and returns the change that the real folders need.
 pub fn Game.play(edit self, move: Move) -> Change {
+  claim never panics
+  claim succeeds == is_legal(old self, move)
   claim if fails { identical(self, old self) }
   claim @allowance == old @allowance
   claim if succeeds { @moves == old @moves + [move] }
 
-  // The player arrives where the map said, and a way that the map shows as open can be walked.
+  // The player arrives where the map said.
   claim if succeeds { follow(old @tree, old @here, move.way()) == :room(@here) }
-  claim if move is :walk(way) and follow(old @tree, old @here, way) is :room(_) {
-    succeeds == ((old self).moves_left() > 0 and not (old self).is_won())
-  }
 
   // The room that the player named goes, or is copied, from where they were to where they are.
   claim if succeeds {

@@ -60,8 +60,25 @@ pub fn Tree.add(edit self, room: [Text], name: Text, take thing: Thing) -> Bool 
 // Whether there's nothing at this place or below it.
 pub fn Tree.is_free(self, place: [Text]) -> Bool {
   claim result == every other, _ in @things { not other.starts_with(place) }
+  claim if place.size > 0 { result == (@things.get(place) is none) }
+
+  prove every other, _ in @things {
+    if 0 < place.size < other.size and place.is_prefix_of(other) { @things.get(place) == :room }
+  } by {
+    rooms_surround(self, other, place.size)
+  }
 
   not @things.any((other, _) => other.starts_with(place))
+}
+
+// Each place on the way down to a thing is a room.
+pub proof fn rooms_surround(tree: Tree, place: [Text], depth: Int) {
+  require tree.things.get(place) is not none, 0 < depth < place.size
+  decreases place.size
+
+  claim tree.things.get(place[..depth]) == :room
+
+  if depth < place.size - 1 { rooms_surround(tree, place[..place.size - 1], depth) }
 }
 
 // Whether a room, or its copy, can be put down so that its place is `to`.
