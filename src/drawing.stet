@@ -10,7 +10,7 @@ pub data Drawing {
   title: Text,
   opening: Game,
   solution: List<Move>,  // empty if none has been recorded
-}
+} where opening.moves.is_empty()
 
 pub data BadDrawing { line_number: Int?, reason: Text }
 

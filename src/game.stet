@@ -120,6 +120,24 @@ pub fn Game.play(edit self, move: Move) -> Change {
   change
 }
 
+// For claims, which can't call a method that edits. It's none if the move is refused.
+pub fn Game.after(self, move: Move) -> Game? {
+  var game = copy self
+  _ = game.play(move) catch _ { return none }
+  game
+}
+
+// The game that these moves lead to, or none if one of them is refused.
+pub spec fn replayed(opening: Game, moves: [Move]) -> Game? {
+  claim if result is some(game) {
+    game.moves == opening.moves + moves and game.allowance == opening.allowance
+  }
+
+  last = moves.last() else return opening
+  before = try replayed(opening, moves[..moves.size - 1])
+  before.after(last)
+}
+
 fn Game.destination_of(self, way: Text) -> Place {
   match follow(@tree, @here, way) {
     :room(place) => place

@@ -3,7 +3,7 @@ import io
 import json { Json }
 import ./drawing { Drawing, parse_drawing }
 import ./folders
-import ./game { Game, Move }
+import ./game { Game, Move, replayed }
 import ./tree { Change, Difference, Tree }
 
 const rooms_path = "rooms"
@@ -49,6 +49,8 @@ pub type Session {
   pub readonly game: Game,
   pub readonly real_tree: Tree,  // the game's tree, unless someone has changed the folders by hand
 }
+  // The game depends on nothing but the drawing and the moves that haven't been undone.
+  claim identical(replayed(@drawing.opening, @game.moves), some(@game))
 
 pub fn build(path: Path, drawing: Drawing) -> Session {
   claim if succeeds { identical(result.game, drawing.opening) }
@@ -86,8 +88,13 @@ pub fn open(path: Path) -> Session {
   session
 }
 
-fn replay_saved(take game: Game, moves: [Move]) -> Game {
-  for move in moves {
+fn replay_saved(opening: Game, moves: [Move]) -> Game {
+  claim if succeeds { identical(replayed(opening, moves), some(result)) }
+
+  var game = copy opening
+  for index, move in moves {
+    invariant identical(replayed(opening, moves[..index]), some(game))
+
     _ = game.play(move) catch refusal { fail Trouble.damaged(refusal.message()) }
   }
 
@@ -108,7 +115,9 @@ fn Session.recover(edit self, unsettled: Move) {
 pub fn Session.play(edit self, move: Move) {
   claim if succeeds { @real_tree == @game.tree }
   claim if succeeds { @game.moves == old @game.moves + [move] }
+  claim if succeeds { identical((old @game).after(move), some(@game)) }
   claim @game.allowance == old @game.allowance
+  claim identical(@drawing, old @drawing)
 
   @check_untouched()
 
@@ -125,6 +134,15 @@ pub fn Session.play(edit self, move: Move) {
 // The last move becomes unsettled again, and then its change is reversed.
 pub fn Session.undo(edit self) {
   claim if succeeds { @real_tree == @game.tree }
+  claim identical(@drawing, old @drawing)
+  claim if fails { identical(@game, old @game) }
+
+  // The tree, the player's room and the moves left are as they were before the last move. By
+  // Session's own claim, that game too was what these earlier moves lead to.
+  claim if succeeds {
+    made = old @game.moves
+    made.size > 0 and identical(replayed(@drawing.opening, made[..made.size - 1]), some(@game))
+  }
 
   @check_untouched()
 
@@ -142,6 +160,10 @@ pub fn Session.undo(edit self) {
 }
 
 pub fn Session.restart(edit self) {
+  claim if succeeds {
+    identical(@game, old @drawing.opening) and @real_tree == @game.tree
+  }
+
   @check_untouched()
   while not @game.moves.is_empty() { @undo() }
 }
@@ -171,6 +193,8 @@ fn Session.change_folders(edit self, change: Change) {
 
 // Makes this the saved game, provided that the real folders are exactly its tree.
 fn Session.settle(edit self, take game: Game) {
+  proved require identical(replayed(@drawing.opening, game.moves), some(game))
+
   check_same(game.tree, @real_tree)
   @folder.remove_tree(scratch_path)
   @save(game.moves, unsettled: none)
