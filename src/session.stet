@@ -3,7 +3,7 @@ import io
 import json { Json }
 import ./drawing { Drawing, parse_drawing }
 import ./folders
-import ./game { Game, Move, replayed }
+import ./game { Game, Move, Refusal, is_legal, replayed }
 import ./tree { Change, Difference, Tree }
 
 const rooms_path = "rooms"
@@ -71,6 +71,17 @@ pub fn build(path: Path, drawing: Drawing) -> Session {
 }
 
 pub fn open(path: Path) -> Session {
+  // The game is the saved one. Only a move that a crash left unsettled may be added to it.
+  claim if succeeds {
+    any json.decode_saved<Saved>(_) returned saved {
+      identical(result.drawing, parse_drawing(saved.drawing))
+        and (result.game.moves == saved.moves
+          or (saved.unsettled is some(move)
+            and result.game.moves == saved.moves + [move]
+            and result.real_tree == result.game.tree))
+    }
+  }
+
   folder = io.Folder.open_to_edit(path) catch io.Error { reason: :missing, .. } {
     fail Trouble.no_game
   }
@@ -104,6 +115,10 @@ fn replay_saved(opening: Game, moves: [Move]) -> Game {
 // After a crash, the real folders say whether the unsettled move counts. If they match neither
 // side, it stays unsettled until someone has put them back.
 fn Session.recover(edit self, unsettled: Move) {
+  claim identical(@drawing, old @drawing)
+  claim @game.moves == old @game.moves
+    or (@game.moves == old @game.moves + [unsettled] and @real_tree == @game.tree)
+
   after = replay_saved(@game, [unsettled])
   if @real_tree != @game.tree and @real_tree != after.tree { return }
 
@@ -113,11 +128,19 @@ fn Session.recover(edit self, unsettled: Move) {
 }
 
 pub fn Session.play(edit self, move: Move) {
-  claim if succeeds { @real_tree == @game.tree }
+  claim if succeeds { @real_tree == @game.tree and is_saved(@game) }
   claim if succeeds { @game.moves == old @game.moves + [move] }
   claim if succeeds { identical((old @game).after(move), some(@game)) }
   claim @game.allowance == old @game.allowance
   claim identical(@drawing, old @drawing)
+
+  // A move that's refused touches no file.
+  claim never uses files except [Session.save, Session.change_folders, Session.settle]
+  claim if old @real_tree != old @game.tree or not is_legal(old @game, move) {
+    fails and wrote_nothing()
+  }
+
+  claim if fails Refusal(_) { not is_legal(old @game, move) }
 
   @check_untouched()
 
@@ -133,7 +156,7 @@ pub fn Session.play(edit self, move: Move) {
 
 // The last move becomes unsettled again, and then its change is reversed.
 pub fn Session.undo(edit self) {
-  claim if succeeds { @real_tree == @game.tree }
+  claim if succeeds { @real_tree == @game.tree and is_saved(@game) }
   claim identical(@drawing, old @drawing)
   claim if fails { identical(@game, old @game) }
 
@@ -143,6 +166,10 @@ pub fn Session.undo(edit self) {
     made = old @game.moves
     made.size > 0 and identical(replayed(@drawing.opening, made[..made.size - 1]), some(@game))
   }
+
+  // If the player has left anything in a room, no file is touched.
+  claim never uses files except [Session.save, Session.change_folders, Session.settle]
+  claim if old @real_tree != old @game.tree { fails and wrote_nothing() }
 
   @check_untouched()
 
@@ -203,6 +230,15 @@ fn Session.settle(edit self, take game: Game) {
 
 fn Session.save(self, moves: List<Move>, unsettled: Move?) {
   @folder.save(saved_path, json.encode(Saved { drawing: @drawing.text, moves, unsettled }))
+}
+
+spec fn wrote_nothing() -> Bool {
+  Session.save never called and Session.change_folders never called and Session.settle never called
+}
+
+// The next command will start from this game.
+spec fn is_saved(game: Game) -> Bool {
+  last Session.save(_, moves, unsettled) returned _ and moves == game.moves and unsettled is none
 }
 
 // A room's path inside the game's folder.
