@@ -60,6 +60,13 @@ fn run(command: Command) {
 fn read_drawing(file: Path) -> Drawing { parse_drawing(io.read_text(file)) }
 
 fn record(folder: Path, file: Path) {
+  // Success is reported only once this game's moves are in this file.
+  claim before Console.print(_) {
+    any session.open(path) returned opened {
+      path == folder and solutions.record(opened.game, file) returned _
+    }
+  }
+
   opened = session.open(folder)
   solutions.record(opened.game, file)
   Console.print("Recorded a solution of {views.count_moves(opened.game.moves.size)}.")

@@ -1,7 +1,7 @@
 // Recording a maze's solution, and sharing a maze whose solution works.
 import io
 import ./drawing { Drawing, parse_drawing }
-import ./game { Game, Move, Refusal }
+import ./game { Game, Move, Refusal, is_at_treasure, replayed }
 import ./phrases { show_move }
 import ./session
 
@@ -21,11 +21,30 @@ pub fn Unsolved.message(self) -> Text {
   }
 }
 
+// Played from the start, every move of the solution is legal, and the last one finds a treasure.
+pub spec fn is_solved(drawing: Drawing) -> Bool {
+  replayed(drawing.opening, drawing.solution) is some(game) and is_at_treasure(game)
+}
+
+// An opening holds the rooms, doors, treasures, start and allowance.
+pub spec fn is_same_maze(one: Drawing, other: Drawing) -> Bool {
+  one.title == other.title and one.opening == other.opening
+}
+
 // Writes a won game's moves into a drawing's file, in place of any earlier solution.
 pub fn record(won: Game, file: Path) {
+  claim never uses files except [io.update]
+  claim if succeeds { io.update(file) returned _ }
+
   if not won.is_won() { fail Unsolved.game_not_won }
 
   io.update(file, contents => {
+    claim if succeeds {
+      contents is some(before)
+        and before.utf8() is some(text)
+        and result == with_moves(text, won.moves).bytes
+    }
+
     bytes = contents else fail io.error(file, :missing)
     with_moves(bytes.utf8() else fail io.error(file, :not_utf8), won.moves).into_bytes()
   })
@@ -33,36 +52,46 @@ pub fn record(won: Game, file: Path) {
 
 // A drawing's text with these moves as its solution, provided that they win.
 fn with_moves(text: Str, moves: List<Move>) -> Text {
-  // The new text can be read, and is the same maze with that solution.
+  // The new text can be read, and is the same maze with that solution, which wins it.
   claim if succeeds { parse_drawing(result) succeeds }
   claim if succeeds {
-    parse_drawing(result).title == parse_drawing(text).title
-      and parse_drawing(result).opening == parse_drawing(text).opening
+    is_same_maze(parse_drawing(result), parse_drawing(text))
       and parse_drawing(result).solution == moves
   }
+
+  claim if succeeds { is_solved(parse_drawing(result)) }
 
   var drawing = parse_drawing(text)
   drawing.solution = moves
 
-  // The file may have been edited since the game was built, or may be another maze.
-  replay_in_memory(drawing)
-
   // This text replaces what may be the only copy of the drawing.
   recorded = drawing.with_solution()
-  if not reads_as(recorded, drawing) { panic("a drawing reads back as it was written") }
+  again = read_back(recorded, drawing)
+
+  // The file may have been edited since the game was built, or may be another maze.
+  replay_in_memory(again)
   recorded
 }
 
-fn reads_as(text: Str, drawing: Drawing) -> Bool {
-  again = parse_drawing(text) catch _ { return false }
-  again.title == drawing.title
-    and again.opening == drawing.opening
-    and again.solution == drawing.solution
+// Reads a text that was just written from this drawing. Only a bug could make them differ.
+fn read_back(text: Str, drawing: Drawing) -> Drawing {
+  again = parse_drawing(text) catch _ { panic("a drawing can be read back") }
+  if again.title != drawing.title
+      or again.opening != drawing.opening
+      or again.solution != drawing.solution {
+    panic("a drawing reads back as it was written")
+  }
+
+  again
 }
 
 fn replay_in_memory(drawing: Drawing) {
+  claim if succeeds { is_solved(drawing) }
+
   var game = copy drawing.opening
   for index, move in drawing.solution {
+    invariant identical(replayed(drawing.opening, drawing.solution[..index]), some(game))
+
     _ = game.play(move) catch refusal { fail Unsolved.refused(index + 1, move, refusal) }
   }
 
