@@ -32,6 +32,15 @@ type Command =
 Command is cli.Cli { carry_copy as "copy" }
 
 fn run(command: Command) {
+  // What's shared is the drawing in the file that was named.
+  claim before solutions.share(gift, file) {
+    command is :share(source, target)
+      and file == target.path()
+      and any io.read_text(path, _) returned text {
+        path == source.path() and gift == parse_drawing(text)
+      }
+  }
+
   match command {
     :build(drawing, game) => {
       built = session.build(game.path(), read_drawing(drawing.path()))

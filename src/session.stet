@@ -54,6 +54,7 @@ pub type Session {
 
 pub fn build(path: Path, drawing: Drawing) -> Session {
   claim if succeeds { identical(result.game, drawing.opening) }
+  claim if succeeds { identical(result.drawing, drawing) }
 
   folder = io.Folder.open_or_create(path)
   lock = folder.lock()

@@ -22,12 +22,12 @@ pub fn Unsolved.message(self) -> Text {
 }
 
 // Played from the start, every move of the solution is legal, and the last one finds a treasure.
-pub spec fn is_solved(drawing: Drawing) -> Bool {
+spec fn is_solved(drawing: Drawing) -> Bool {
   replayed(drawing.opening, drawing.solution) is some(game) and is_at_treasure(game)
 }
 
 // An opening holds the rooms, doors, treasures, start and allowance.
-pub spec fn is_same_maze(one: Drawing, other: Drawing) -> Bool {
+spec fn is_same_maze(one: Drawing, other: Drawing) -> Bool {
   one.title == other.title and one.opening == other.opening
 }
 
@@ -101,8 +101,21 @@ fn replay_in_memory(drawing: Drawing) {
 // Saves a copy of a drawing for a friend. What's replayed is the very text that they'll get.
 pub fn share(drawing: Drawing, file: Path) {
   claim never uses files except [check, io.save_new]
+  claim if succeeds { io.save_new(file) returned _ }
+
+  // The friend gets this very maze, with its own solution, which wins it.
+  claim before io.save_new(_, saved, _) {
+    any check(text) returned _ {
+      gift = parse_drawing(text)
+      text.bytes == saved
+        and is_same_maze(gift, drawing)
+        and gift.solution == drawing.solution
+        and is_solved(gift)
+    }
+  }
 
   sealed = drawing.with_sealed_solution()
+  _ = read_back(sealed, drawing)
   _ = check(sealed)
   io.save_new(file, sealed)
 }
@@ -110,6 +123,7 @@ pub fn share(drawing: Drawing, file: Path) {
 // Returns the won game that this drawing's solution ends in.
 pub fn check(text: Str) -> Game {
   claim if succeeds { is_won_by_solution(result, parse_drawing(text)) }
+  claim if succeeds { is_solved(parse_drawing(text)) }
 
   drawing = parse_drawing(text)
   io.with_temp_folder(folder => replay_in_folders(drawing, folder))
@@ -122,7 +136,7 @@ spec fn is_won_by_solution(game: Game, drawing: Drawing) -> Bool {
 }
 
 fn replay_in_folders(drawing: Drawing, folder: Path) -> Game {
-  claim if succeeds { is_won_by_solution(result, drawing) }
+  claim if succeeds { is_won_by_solution(result, drawing) and is_solved(drawing) }
 
   if drawing.solution.is_empty() { fail Unsolved.none_recorded }
 
