@@ -17,6 +17,11 @@ const help = """
   """
 
 pub fn act(folder: Path, action: Action) {
+  claim if succeeds { Console.print called }
+  claim before Console.print(text) {
+    if action is :map { show_map returned text } else { show_room returned text }
+  }
+
   // The game is unlocked before the printing, so that a pager doesn't hold up other commands.
   Console.print(respond(session.open(folder), action))
 }
@@ -29,6 +34,15 @@ fn respond(take opened: Session, action: Action) -> Text {
     :undo => opened.undo()
     :restart => opened.restart()
   }
+
+  show_room(opened)
+}
+
+// The game's tree describes the real doors only while it's what the folders hold.
+fn show_room(opened: Session) -> Text {
+  proved require opened.real_tree == opened.game.tree
+
+  claim result == views.look(opened.game)
 
   views.look(opened.game)
 }

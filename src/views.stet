@@ -1,6 +1,6 @@
 // What the player is shown.
 import printf
-import ./doors { follow }
+import ./doors { Destination, follow }
 import ./game { Game }
 import ./tree { Place, Tree, show_place }
 
@@ -28,7 +28,7 @@ fn draw_contents(
   for index, name in names {
     (branch, trunk) = if index == names.size - 1 { ("└─ ", "   ") } else { ("├─ ", "│  ") }
     place = room + [name]
-    lines.push("{margin}{branch}{describe(tree, room, name)}{marker(place, here)}")
+    lines.push("{margin}{branch}{describe(tree, place)}{marker(place, here)}")
     draw_contents(edit lines, tree, contents, place, here, "{margin}{trunk}")
   }
 }
@@ -39,33 +39,85 @@ fn marker(place: [Text], here: [Text]) -> Str {
 
 // Describes the player's own room.
 pub fn look(game: Game) -> Text {
+  // Between the first line and the last is all that's in the room, and nothing else.
+  claim any lines: List<Text> {
+    result == lines.join("\n")
+      and lines.size >= 2
+      and lines[0] == "You are in {show_place(game.here)}."
+      and lines[lines.size - 1] == status(game)
+      and every place, _ in game.tree.things {
+        if room_of(place) == game.here { lines.has("  {describe(game.tree, place)}") }
+      }
+      and every line in lines[1..lines.size - 1] {
+        any place, _ in game.tree.things {
+          room_of(place) == game.here and line == "  {describe(game.tree, place)}"
+        }
+      }
+  }
+
   var lines: List<Text> = ["You are in {show_place(game.here)}."]
-  for place in places_in_order(game.tree) {
-    if place[..place.size - 1] == game.here {
-      lines.push("  {describe(game.tree, game.here, place[place.size - 1])}")
+  places = places_in_order(game.tree)
+  for index, place in places {
+    invariant lines.size >= 1 and lines[0] == "You are in {show_place(game.here)}."
+    invariant every done in places[..index] {
+      if room_of(done) == game.here { lines.has("  {describe(game.tree, done)}") }
     }
+
+    invariant every line in lines[1..] {
+      any done, _ in game.tree.things {
+        room_of(done) == game.here and line == "  {describe(game.tree, done)}"
+      }
+    }
+
+    if place[..place.size - 1] == game.here { lines.push("  {describe(game.tree, place)}") }
   }
 
   lines.push(status(game))
   lines.join("\n")
 }
 
+spec fn room_of(place: [Text]) -> [Text] { place[..max(place.size - 1, 0)] }
+
 // A room's doors are listed before the rooms inside it.
 fn places_in_order(tree: Tree) -> List<Place> {
+  claim every place, _ in tree.things { result.has(place) }
+  claim every place in result { tree.things.has(place) }
+
   tree.things.keys().sorted_by(place => (tree.is_room(place), place[..]))
 }
 
 // Describes one thing in a room. It may have been made by hand, with any bytes in its name.
-fn describe(tree: Tree, room: [Text], name: Text) -> Text {
-  printf.replace_control_chars(match tree.things[room + [name]] {
+fn describe(tree: Tree, place: [Text]) -> Text {
+  require tree.things.has(place)
+
+  // A door is shown with where it leads from the room that it's in now.
+  claim if tree.things.get(place) is some(:door(target)) {
+    name = place[place.size - 1]
+    result == printf.replace_control_chars(
+      describe_door(name, target, follow(tree, room_of(place), name))
+    )
+  }
+
+  name = place[place.size - 1]
+  printf.replace_control_chars(match tree.things[place] {
     :room => "{name}/"
-    :door(target) => match follow(tree, room, name) {
-      :room(place) => "{name} ({show_directions(target)}) → {show_place(place)}"
-      :wall(wall) => "{name} ({show_directions(target)}) ✗ wall: {wall.reason()}"
-    }
+    :door(target) => describe_door(name, target, follow(tree, place[..place.size - 1], name))
     :treasure => "★ the treasure"
     :clutter => "{name} (not part of the maze)"
   })
+}
+
+fn describe_door(name: Str, target: Str, destination: Destination) -> Text {
+  claim result.starts_with(name)
+  claim match destination {
+    :room(place) => result.ends_with(" → /{place.join("/")}")
+    :wall(wall) => result.ends_with(" ✗ wall: {wall.reason()}")
+  }
+
+  match destination {
+    :room(place) => "{name} ({show_directions(target)}) → {show_place(place)}"
+    :wall(wall) => "{name} ({show_directions(target)}) ✗ wall: {wall.reason()}"
+  }
 }
 
 // Turns "../../garden" back into "up 2, into garden".

@@ -1,5 +1,5 @@
 import ./drawing { parse_drawing }
-import ./helpers { tree_of, wardrobe }
+import ./helpers { place, tree_of, wardrobe }
 
 test "the map shows every room and door" {
   game = parse_drawing(wardrobe()).opening
@@ -24,4 +24,16 @@ test "the map shows every room and door" {
 test "a link that was made by hand is shown safely" {
   expect draw_map(tree_of(["a\u{1b} -> /etc"]), [])
     == "/  ◀ you are here\n└─ a\u{fffd} (/etc) ✗ wall: it would leave the maze"
+}
+
+test "look lists what's in the room, and not what's further in or in a room of the same name" {
+  tree =
+    tree_of(["a", "a/a", "a/a/x -> ../..", "a/x -> ..", "a/y -> x/x", "b", "b/a", "b/a/z -> .."])
+  expect look(Game(tree, place("a"), 0)) == """
+    You are in /a.
+      x (up) → /
+      y (into x, into x) ✗ wall: there's no room /x
+      a/
+    No moves left. You can undo, or restart.
+    """
 }
