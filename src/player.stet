@@ -49,6 +49,10 @@ fn show_room(opened: Session) -> Text {
 
 // The map is drawn from the real folders, so it's true even after they were changed by hand.
 pub fn show_map(opened: Session) -> Text {
+  claim result.starts_with(
+    "{opened.drawing.title}\n{views.draw_map(opened.real_tree, opened.game.here)}\n"
+  )
+
   map = "{opened.drawing.title}\n{views.draw_map(opened.real_tree, opened.game.here)}"
   opened.check_untouched() catch trouble {
     return "{map}\nCareful: {printf.replace_control_chars(trouble.message())}"

@@ -2,34 +2,137 @@
 import printf
 import ./doors { Destination, follow }
 import ./game { Game }
-import ./tree { Place, Tree, show_place }
+import ./tree { Place, Tree, rooms_surround, show_place }
+
+// One line of the map. Its margin holds the branches that are drawn to the left of the thing.
+type Row { place: Place, margin: Text }
+  claim @margin.char_count() == 3 * @place.size
 
 // Draws every room, and where each door leads now.
 pub fn draw_map(tree: Tree, here: [Text]) -> Text {
-  var contents = Map<Place, List<Text>>()
-  for place in places_in_order(tree) {
-    contents.get_or_insert(place[..place.size - 1], []).push(place[place.size - 1])
+  claim any lines: List<Text> {
+    rows = outline(tree)
+    result == lines.join("\n")
+      and lines.size == rows.size + 1
+      and lines[0] == "/{marker([], here)}"
+      and every index, row in rows {
+        lines[index + 1] == "{row.margin}{describe(tree, row.place)}{marker(row.place, here)}"
+      }
   }
 
   var lines: List<Text> = ["/{marker([], here)}"]
-  draw_contents(edit lines, tree, contents, [], here, "")
+  rows = outline(tree)
+  for index, row in rows {
+    invariant lines.size == index + 1 and lines[0] == "/{marker([], here)}"
+    invariant every at, done in rows[..index] {
+      lines[at + 1] == "{done.margin}{describe(tree, done.place)}{marker(done.place, here)}"
+    }
+
+    lines.push("{row.margin}{describe(tree, row.place)}{marker(row.place, here)}")
+  }
+
   lines.join("\n")
 }
 
-fn draw_contents(
-  edit lines: List<Text>,
+fn outline(tree: Tree) -> List<Row> {
+  // The map has all that's in the maze and nothing else, with each thing under its own room.
+  claim every place, _ in tree.things { is_listed(result, place) }
+  claim every row in result { tree.things.has(row.place) }
+  claim is_nested(result)
+
+  var rows = List<Row>()
+  add_contents(edit rows, tree, contents_of(tree), [], "")
+  rows
+}
+
+spec fn is_listed(rows: [Row], place: [Text]) -> Bool {
+  any row in rows { row.place == place }
+}
+
+// The row above a thing is its room, or something else in that room.
+spec fn is_nested(rows: [Row]) -> Bool {
+  every index, row in rows { room_of(row.place).is_prefix_of(last_place(rows[..index])) }
+}
+
+spec fn last_place(rows: [Row]) -> [Text] {
+  if rows.size == 0 { [] } else { rows[rows.size - 1].place }
+}
+
+spec fn lists_contents(contents: Map<Place, List<Text>>, tree: Tree) -> Bool {
+  (every room, names in contents {
+    every name in names { tree.things.has(room + [name]) }
+  })
+    and every place, _ in tree.things {
+      contents.get(room_of(place)) is some(names) and names.has(place[place.size - 1])
+    }
+}
+
+// The names in each room that isn't empty.
+fn contents_of(tree: Tree) -> Map<Place, List<Text>> {
+  claim lists_contents(result, tree)
+
+  var contents = Map<Place, List<Text>>()
+  places = places_in_order(tree)
+  for index, place in places {
+    invariant every room, names in contents {
+      every name in names { tree.things.has(room + [name]) }
+    }
+
+    invariant every done in places[..index] {
+      contents.get(room_of(done)) is some(names) and names.has(done[done.size - 1])
+    }
+
+    contents.get_or_insert(place[..place.size - 1], []).push(place[place.size - 1])
+  }
+
+  contents
+}
+
+fn add_contents(
+  edit rows: List<Row>,
   tree: Tree,
   contents: Map<Place, List<Text>>,
   room: [Text],
-  here: [Text],
   margin: Str,
 ) {
+  proved require lists_contents(contents, tree) and margin.char_count() == 3 * room.size
+  proved require every row in rows { tree.things.has(row.place) }
+  proved require is_nested(rows) and room.is_prefix_of(last_place(rows))
+
+  claim (old rows).is_prefix_of(rows)
+  claim every row in rows { tree.things.has(row.place) }
+  claim is_nested(rows) and room.is_prefix_of(last_place(rows))
+  claim every place, _ in tree.things {
+    if place.size > room.size and room.is_prefix_of(place) { is_listed(rows, place) }
+  }
+
+  prove every place, _ in tree.things {
+    if place.size > room.size and room.is_prefix_of(place) {
+      contents.get(room) is some(names) and names.has(place[room.size])
+    }
+  } by {
+    if place.size > room.size + 1 { rooms_surround(tree, place, room.size + 1) }
+    prove tree.things.has(place[..room.size + 1])
+    prove room_of(place[..room.size + 1]) == room
+  }
+
   names = contents.get(room) else return
   for index, name in names {
+    invariant (old rows).is_prefix_of(rows)
+    invariant every row in rows { tree.things.has(row.place) }
+    invariant is_nested(rows) and room.is_prefix_of(last_place(rows))
+    invariant every place, _ in tree.things {
+      if place.size > room.size
+          and room.is_prefix_of(place)
+          and names[..index].has(place[room.size]) {
+        is_listed(rows, place)
+      }
+    }
+
     (branch, trunk) = if index == names.size - 1 { ("└─ ", "   ") } else { ("├─ ", "│  ") }
     place = room + [name]
-    lines.push("{margin}{branch}{describe(tree, place)}{marker(place, here)}")
-    draw_contents(edit lines, tree, contents, place, here, "{margin}{trunk}")
+    rows.push(Row { place, margin: "{margin}{branch}" })
+    add_contents(edit rows, tree, contents, place, "{margin}{trunk}")
   }
 }
 
