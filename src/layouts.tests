@@ -1,5 +1,4 @@
-// The ways that someone might have typed the wardrobe maze, for tests to draw from.
-import ./helpers { wardrobe }
+// The ways that someone might have typed a drawing, for tests to draw from.
 
 pub data Layout {
   blank: Blank,
@@ -35,9 +34,9 @@ fn Layout.line(self, depth: Int, content: Str) -> Text {
   @blank.text.repeat(@margin + depth * @step) + content
 }
 
-pub fn Layout.typed(self) -> Text {
+// The original is indented with two spaces for each room.
+pub fn Layout.typed(self, original: Str) -> Text {
   var lines = List<Text>()
-  original = wardrobe()
   originals = original.lines() + [""]
   for index, line in originals {
     depth = (line.size - line.trim_start().size) / 2

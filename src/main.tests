@@ -202,9 +202,9 @@ fn wording(text: Str) -> List<Text> {
 test "however it's typed, a recorded drawing is the same maze, and can be shared" (layout: Layout)
     with scenarios {
   solution = "\nsolution\n  carry wardrobe through window\n  walk wardrobe\n  walk back\n"
-  unsolved = Layout { ..layout, old_solution: :absent }.typed()
+  unsolved = Layout { ..layout, old_solution: :absent }.typed(wardrobe())
   with_drawing(() => {
-    write_file("w.maze", layout.typed())
+    write_file("w.maze", layout.typed(wardrobe()))
     opening = output_of("build w.maze g")
     win()
     expect output_of("record g w.maze") == "Recorded a solution of 3 moves.\n"
