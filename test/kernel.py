@@ -4,15 +4,18 @@
 A twin of each maze is changed by `mv` and `cp -a`, and has to stay the same as the game's own
 folders. The kernel says where each door leads, and so which moves are legal.
 """
+import base64
 import ctypes
 import errno
 import itertools
 import os
 import random
 import re
+import shutil
 import struct
 import subprocess
 from collections import Counter
+from pathlib import Path
 
 ROOMS = ["a", "b", "c", "d"]
 DOORS = ["x", "y", "z"]
@@ -27,11 +30,11 @@ def maze(*arguments, code=0):
     return done.stdout
 
 
-def build(game, lines):
+def build(game, lines, allowance=99):
     with open(game + ".maze", "w") as file:
-        # No door can name this room, so the treasure is never found by accident.
-        file.write("\n".join(["moves 99", "room vault", " treasure", *lines]))
-    maze("build", game + ".maze", game)
+        # No door can name this room, so its treasure is never found by accident.
+        file.write("\n".join([f"moves {allowance}", "room vault", " treasure", *lines]))
+    return maze("build", game + ".maze", game)
 
 
 def snapshot(top, with_inodes=False):
@@ -62,15 +65,21 @@ def kernel_follow(top, place):
     return real[len(os.path.realpath(top)):] or "/"
 
 
+def door_shown(description):
+    """Returns what kernel_follow should, or None if this isn't a door."""
+    if "→" in description:
+        return description.split("→ ")[1]
+    if "wall" in description:
+        reason = description.split("wall: ")[1]
+        return "leaves" if "leave" in reason else "loops" if "round" in reason else "missing"
+
+
 def doors_on_map(game):
     doors, place = {}, []
     for margin, name, rest in re.findall(r"^([│ ]*)[├└]─ (\w+)(.*)$", maze("map", game), re.M):
         place = place[:len(margin) // 3] + [name]
-        path = "/" + "/".join(place)
-        if "→" in rest:
-            doors[path] = rest.split("→ ")[1]
-        elif "wall" in rest:
-            doors[path] = "leaves" if "leave" in rest else "loops" if "round" in rest else "missing"
+        if door_shown(rest):
+            doors["/" + "/".join(place)] = door_shown(rest)
     return doors
 
 
@@ -84,8 +93,24 @@ def check_map(game):
         seen["open" if shown.startswith("/") else shown] += 1
 
 
-def random_room(rng, depth):
+def check_room(output, top, here, status):
+    """Checks what look, a move, undo or restart printed."""
+    first, *things, last = output.splitlines()
+    assert (first, last) == (f"You are in {here}.", status), (top, output, here, status)
+    shown = [(line.split()[0], door_shown(line)) for line in things]
+    real = []
+    for entry in os.scandir(top + here):
+        if entry.is_symlink():
+            real.append((entry.name, kernel_follow(top, os.path.join(here, entry.name))))
+        else:
+            real.append((entry.name + "/" if entry.is_dir() else "★", None))
+    assert sorted(shown) == sorted(real), (top, output, real)
+
+
+def random_room(rng, depth, treasure_odds):
     indent = " " * depth
+    if depth and treasure_odds and rng.random() < treasure_odds:
+        yield f"{indent}treasure"
     for door in DOORS:
         steps = ["up"] * rng.randint(0, depth + 1)
         steps += [rng.choice(["up"] + [f"into {name}" for name in ROOMS * 2 + DOORS])
@@ -93,11 +118,11 @@ def random_room(rng, depth):
         yield f"{indent}door {door}: {', '.join(steps)}"
     for room in rng.sample(ROOMS, [4, 2, 1, 0][depth]):
         yield f"{indent}room {room}"
-        yield from random_room(rng, depth + 1)
+        yield from random_room(rng, depth + 1, treasure_odds)
 
 
 def legal_moves(twin, here):
-    """Maps each legal (verb, room, way) to the room where it ends."""
+    """Maps each (verb, room, way) that's legal while the game lasts to the room where it ends."""
     moves = {}
     for room, way in itertools.product(ROOMS, ROOMS + DOORS):
         there = kernel_follow(twin, os.path.join(here, way))
@@ -111,37 +136,123 @@ def legal_moves(twin, here):
     return moves
 
 
-def play_random_maze(seed):
-    rng = random.Random(seed)
-    game, top, twin = f"game{seed}", f"game{seed}/rooms", f"twin{seed}"
-    build(game, ["start", *random_room(rng, 0)])
-    subprocess.run(["cp", "-a", top, twin], check=True)
-    here, history = "/", []
-    for _ in range(30):
-        legal = legal_moves(twin, here)
+def count_moves(count):
+    return "1 move" if count == 1 else f"{count} moves"
+
+
+class RandomGame:
+    def __init__(self, seed, allowance, treasure_odds):
+        self.rng, self.allowance = random.Random(seed), allowance
+        self.game, self.top, self.twin = f"game{seed}", f"game{seed}/rooms", f"twin{seed}"
+        lines = ["start", *random_room(self.rng, 0, treasure_odds)]
+        self.opening = (build(self.game, lines, allowance), snapshot(self.top))
+        self.drawing = Path(self.game + ".maze").read_text()
+        subprocess.run(["cp", "-a", self.top, self.twin], check=True)
+        self.here, self.has_undone = "/", False
+        self.history = []  # each move as a drawing has it, with the room and the view before it
+
+    def is_won(self):
+        return os.path.exists(f"{self.twin}{self.here}/treasure.txt")
+
+    def is_over(self):
+        return self.is_won() or len(self.history) == self.allowance
+
+    def check_output(self, output):
+        if self.is_won():
+            status = f"You found the treasure in {count_moves(len(self.history))}!"
+        elif self.is_over():
+            status = "No moves left. You can undo, or restart."
+        else:
+            status = f"{count_moves(self.allowance - len(self.history))} left."
+        check_room(output, self.top, self.here, status)
+
+    def look(self):
+        output = maze("look", self.game)
+        self.check_output(output)
+        return output, snapshot(self.top, with_inodes=True)
+
+    def move(self):
+        legal = legal_moves(self.twin, self.here)
         any_move = list(itertools.product(["walk", "carry", "copy"], ROOMS, ROOMS + DOORS))
         with_a_room = [move for move in legal if move[0] != "walk"]
-        choices = rng.choice([any_move, list(legal), with_a_room, with_a_room])
-        verb, room, way = move = rng.choice(choices or list(legal) or any_move)
-        is_legal = move in legal
+        choices = self.rng.choice([any_move, list(legal), with_a_room, with_a_room])
+        verb, room, way = move = self.rng.choice(choices or list(legal) or any_move)
+        is_legal = move in legal and not self.is_over()
 
-        before = (maze("look", game), snapshot(top, with_inodes=True))
+        before = self.look()
         names = [way] if verb == "walk" else [room, way]
-        output = maze(verb, game, *names, code=0 if is_legal else 1)
+        output = maze(verb, self.game, *names, code=0 if is_legal else 1)
         if is_legal:
             seen[verb] += 1
-            history.append(before)
-            source, here = os.path.join(here, room), legal[move]
-            assert output.startswith(f"You are in {here}.\n"), (seed, output, here)
+            seen["after-undo"] += self.has_undone
+            self.history.append((f"{verb} {' through '.join(names)}", self.here, before))
+            source, self.here = os.path.join(self.here, room), legal[move]
             if verb != "walk":
                 tool = ["mv"] if verb == "carry" else ["cp", "-a"]
-                subprocess.run([*tool, twin + source, twin + here], check=True)
-            check_map(game)
-        assert snapshot(top) == snapshot(twin), seed
+                subprocess.run([*tool, self.twin + source, self.twin + self.here], check=True)
+            self.check_output(output)
+            check_map(self.game)
+        else:
+            if move in legal:
+                seen["after-win" if self.is_won() else "out-of-moves"] += 1
+            assert self.look() == before, self.game
+        assert snapshot(self.top) == snapshot(self.twin), self.game
 
-    for before in reversed(history):
-        assert (maze("undo", game), snapshot(top, with_inodes=True)) == before, seed
-    assert os.listdir(game + "/.maze") == ["game.json"]
+    def go_back(self, command):
+        kept = len(self.history) - 1 if command == "undo" else 0
+        _, self.here, before = self.history[kept]
+        del self.history[kept:]
+        assert (maze(command, self.game), snapshot(self.top, with_inodes=True)) == before, self.game
+        shutil.rmtree(self.twin)
+        subprocess.run(["cp", "-a", self.top, self.twin], check=True)
+        self.has_undone = True
+        seen[command] += 1
+
+    def record_and_share(self):
+        ours, gift, friend = Path(self.game + ".maze"), Path("gift.maze"), "friend"
+        before = ours.read_bytes()
+        maze("record", self.game, ours, code=0 if self.is_won() else 1)
+        if not self.is_won():
+            assert ours.read_bytes() == before, self.game
+            return
+
+        moves = [move for move, _, _ in self.history]
+        solution = "".join(f"  {move}\n" for move in moves)
+        assert ours.read_text() == f"{self.drawing}\n\nsolution\n{solution}", self.game
+        maze("share", ours, gift)
+        seal = base64.b64encode("\n".join(moves).encode()).decode()
+        assert gift.read_text() == f"{self.drawing}\n\nsolution {seal}\n", self.game
+        assert maze("check", gift).endswith(f" in {count_moves(len(moves))}.\n"), self.game
+        assert (maze("build", gift, friend), snapshot(friend + "/rooms")) == self.opening, self.game
+        gift.unlink()
+        shutil.rmtree(friend)
+        seen["shared"] += 1
+
+    def undo_all(self):
+        while self.history:
+            self.go_back("undo")
+        maze("undo", self.game, code=1)
+        assert os.listdir(self.game + "/.maze") == ["game.json"]
+
+
+def play_long_game(seed):
+    game = RandomGame(seed, allowance=99, treasure_odds=0)
+    for _ in range(30):
+        game.move()
+    game.undo_all()
+
+
+def play_short_games(seed):
+    """Wins or runs out of moves, goes back, and tries again."""
+    game = RandomGame(seed, allowance=2 + seed % 5, treasure_odds=0.2)
+    for _ in range(30):
+        was_over = game.is_over()
+        game.move()
+        if was_over:
+            game.record_and_share()
+        if game.history and (was_over or game.rng.random() < 0.15):
+            game.go_back(game.rng.choice(["undo", "undo", "restart"]))
+    game.undo_all()
 
 
 def check_long_chain():
@@ -161,8 +272,12 @@ def check_changes_by_hand():
 
 
 for seed in range(15):
-    play_random_maze(seed)
+    play_long_game(seed)
+for seed in range(15, 30):
+    play_short_games(seed)
 check_long_chain()
 check_changes_by_hand()
 print(dict(seen))
-assert all(seen[kind] >= 20 for kind in "walk carry copy open leaves loops missing".split()), seen
+kinds = """walk carry copy open leaves loops missing
+           undo restart after-undo after-win out-of-moves shared"""
+assert all(seen[kind] >= 20 for kind in kinds.split()), seen
