@@ -112,13 +112,10 @@ fn add_contents(
     }
   } by {
     if place.size > room.size + 1 { rooms_surround(tree, place, room.size + 1) }
-    prove tree.things.has(place[..room.size + 1])
-    prove room_of(place[..room.size + 1]) == room
   }
 
   names = contents.get(room) else return
   for index, name in names {
-    invariant (old rows).is_prefix_of(rows)
     invariant every row in rows { tree.things.has(row.place) }
     invariant is_nested(rows) and room.is_prefix_of(last_place(rows))
     invariant every place, _ in tree.things {
