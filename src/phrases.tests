@@ -1,3 +1,5 @@
+import ./puzzles { awkward_names }
+
 test "directions become a relative link" {
   expect parse_directions("up two rooms and into the garden") == "../../garden"
   expect parse_directions("up") == ".."
@@ -36,4 +38,12 @@ test "a move can be written in full or in short" {
 test "a move reads back as it was shown" {
   move: Move = each(:walk("walk"), :carry("a", "b"), :carry_copy("up", "copy"))
   expect parse_move(show_move(move)) == move
+}
+
+test "a name that looks like a keyword is still a name, wherever it stands" {
+  for name in awkward_names.words() {
+    moves: List<Move> = [:walk(name), :carry(name, name), :carry_copy(name, name)]
+    for move in moves { expect parse_move(show_move(move)) == move }
+    expect parse_directions("up into {name} up through {name}") == "../{name}/../{name}"
+  }
 }

@@ -7,7 +7,7 @@ import ./tree { Place, Thing, Tree }
 pub data Puzzle { text: Text, title: Text, opening: Game, won: Game }
 
 // Most of these could be taken for a keyword or a number, or for one another.
-const awkward_names = """
+pub const awkward_names = """
   hall Hall up room rooms door start treasure solution moves title walk carry copy two 2 a-b_c _
   The küche बगीचा 🐉 \u{feff}x
   """
