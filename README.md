@@ -84,26 +84,45 @@ without seeing how.
 maze there, a maze has no largest size, and copies of copies grow quickly.
 
 ## What's proved, and what isn't
-Proved, of the maze as the program holds it in memory:
-- Following a door always ends, and ends where our statement of Linux's rules for links says. A
-  door that leaves the maze or loops is a wall, and the player is always in a room of the maze.
-- Carrying or copying a room brings all that's in it, with the same directions on every door, and
-  changes nothing else. Reversing that change gives back the exact tree.
-- Nobody gets more moves than the allowance, and a refused move changes nothing.
+The proofs start from the maze as the program holds it in memory, once the drawing and the folders
+have been read.
 
-Checked on every call:
-- Before a move or an undo, and again if it changed them, the real folders are read back and have
-  to be exactly the game's tree.
-- Before `record` saves its text, it reads it back, and that has to give the same title, rooms,
-  doors, treasures, start and allowance, with the game's moves as the solution.
-- `share` saves only a text whose solution it has just replayed to the treasure, within the
-  allowance. It's proved that this check can't be skipped.
+Proved:
+- **Doors.** Following a door always ends, and ends where our statement of Linux's rules for links
+  says. A door that leaves the maze or loops is a wall, and the player is always in a room of the
+  maze.
+- **The map** lists all that was read from the folders and nothing else, each thing under its own
+  room, and shows every door with where it leads or as a wall. `look`, a move, `undo` and `restart`
+  do the same for the player's room.
+- **Moves.** The rules accept a move exactly when the game isn't won, a move is left, the way is
+  open, and any room that comes along is inside yours and wouldn't go inside itself or onto
+  something of its name. Nobody gets more moves than the allowance. A refused move changes nothing
+  in the game, and writes no file, though opening the game first tidies up after any crash.
+- Carrying or copying a room brings all that's in it, with the same directions on every door, and
+  changes nothing else.
+- **Undo,** when it succeeds, gives back the game from before the last move: the exact tree, the
+  player's room and the moves left. A `restart` that succeeds gives back the game as it was drawn.
+  If the folders that were read aren't the game's tree, undo refuses before it writes anything.
+
+Checked on every call, and it's proved that these checks can't be skipped:
+- Before a move or an undo, and after it, the tree that was last read from the folders has to be
+  exactly the game's.
+- Before `record` saves its text, it reads it back. That has to give the same title, rooms, doors,
+  treasures, start and allowance, with the game's moves as the solution, and they have to win it.
+- Before `share` saves its text, it reads it back. That has to give the same maze and solution as
+  the file that you named, and the solution has to replay to the treasure, within the allowance.
 
 Only tested:
-- That the printed map agrees with the real links. Random games are compared with the kernel's own
-  answers, and with `mv` and `cp -a`. Their undos are compared down to the inode numbers.
+- That our rules for links are really Linux's, and that the folders are read, and read again after
+  each change, as they really are. Random games are compared with the kernel's own answers, for the
+  doors on the map and in each room, and with `mv` and `cp -a`. They win, run out of moves, undo,
+  restart, play on, record and share. Their undos are compared down to the inode numbers.
+- That a legal move, an undo, `record` and `share` go through on disk, and that the next command
+  finds the game as the last one left it.
 - That a crash, a power cut, a full disk or a second command never leaves half a move.
-- That undo never removes a file of yours.
-- That `record` keeps your comments, that the file it leaves can be shared, and that a drawing it
-  refuses is untouched.
-- Reading drawings, link targets and folders.
+- That undo never removes a file of yours, even after a crash.
+- That the file that `record` leaves can be shared, that both commands keep your comments, and that
+  a drawing that `record` refuses is untouched. Generated mazes vary the names, rooms, doors, moves
+  and layout.
+- Reading drawings and link targets, and the rest of what's printed, such as a door's directions,
+  why it's a wall, "you are here" and the count of moves.
