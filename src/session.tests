@@ -30,6 +30,20 @@ test "a file that's left in a room after a crash is kept, and the move is settle
   expect recovered.game.moves == if has_moved { [move] } else { [] }
 }
 
+// A shell stays in its room wherever that's moved to, as an open folder does.
+fn shell_in_a_copy() -> io.Folder {
+  build("g", parse_drawing(wardrobe())).play(:carry_copy("wardrobe", "window"))
+  io.Folder.open_to_edit("g/rooms/castle/tower/wardrobe")
+}
+
+test "a file that's saved in a copy once a restart has begun is kept" {
+  shell = shell_in_a_copy()
+  var opened = open("g")
+  shell.save("diary", "mine")
+  opened.restart() catch Trouble(_) {}
+  expect shell.read("diary") == "mine".bytes
+}
+
 test "a saved game can't be edited to go through a wall, or past the allowance" {
   (ways, reason) = each(
     ("skylight", "skylight is a wall, because it would leave the maze"),
