@@ -14,6 +14,11 @@ claim before io.save_new(_, saved, _) {
   any solutions.check(text) returned _ { text.bytes == saved }
 }
 
+// A folder that has been in the maze may hold something of the player's, so it's never removed
+// wholesale. Only the scratch folder is, and nothing is moved there.
+claim before io.Folder.remove_tree(_, path, _) { path == ".maze/scratch" }
+claim before io.Folder.rename_new(_, _, to, _, _) { not to.starts_with(".maze/scratch") }
+
 // A puzzle of real folders and links, where moving a room changes where its doors lead.
 type Command =
   | build(drawing: cli.File, game: cli.File)  // build a drawn maze in a new folder

@@ -1,3 +1,4 @@
+import file_details
 import system { FakeDisk }
 import ./helpers { wardrobe }
 
@@ -32,7 +33,8 @@ test "a file that's left in a room after a crash is kept, and the move is settle
 
 // A shell stays in its room wherever that's moved to, as an open folder does.
 fn shell_in_a_copy() -> io.Folder {
-  build("g", parse_drawing(wardrobe())).play(:carry_copy("wardrobe", "window"))
+  furnished = wardrobe().replace("room wardrobe", "room wardrobe\n      room box\n        treasure")
+  build("g", parse_drawing(furnished)).play(:carry_copy("wardrobe", "window"))
   io.Folder.open_to_edit("g/rooms/castle/tower/wardrobe")
 }
 
@@ -42,6 +44,42 @@ test "a file that's saved in a copy once a restart has begun is kept" {
   shell.save("diary", "mine")
   opened.restart() catch Trouble(_) {}
   expect shell.read("diary") == "mine".bytes
+}
+
+table Belonging         | path: Str {
+  file                  | "diary"
+  file_further_in       | "box/diary"
+  empty_folder          | "den"
+  link                  | "shortcut"
+  note_on_treasure      | "box/treasure.txt"
+  file_in_place_of_door | "back"
+  link_in_place_of_door | "back"
+  file_in_place_of_room | "box"
+}
+
+fn Belonging.leave_in(self, room: io.Folder) {
+  room.remove_tree(@path)
+  match self {
+    :empty_folder => room.make_folders(@path)
+    :link | :link_in_place_of_door => file_details.make_symlink_below(room, @path, "mine")
+    else => room.save(@path, "mine")
+  }
+}
+
+test "wherever an undo stops, what's then left in the copy is kept" {
+  belonging = each(Belonging.all)
+  changes = each(0..=30)
+  shell = shell_in_a_copy()
+  Fs.failing_changes = [changes]
+  open("g").undo() catch io.Error(_) {}
+  if changes == 30 { expect not Fs.failing_changes.is_empty() }  // So every change has had a turn.
+  Fs.failing_changes = []
+
+  // It may be too late, if the undo has removed the room that it was meant for.
+  belonging.leave_in(shell) catch io.Error { reason: :missing, .. } { return }
+  left = shell.stat(belonging.path)
+  expect open("g").restart() fails Trouble(_)
+  expect left is not none and shell.stat(belonging.path) == left
 }
 
 test "a saved game can't be edited to go through a wall, or past the allowance" {
