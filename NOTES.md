@@ -31,8 +31,10 @@ None.
 - The exact tree means every name, kind of file, link target and treasure. Undo doesn't put back
   folders' times, and a copy gets new times and the usual permissions.
 - If the folders were changed by hand, even by one extra file, `map` shows them as they are. `look`,
-  moves and undo list the differences, and are refused until those are put back. A change by hand
-  in the middle of a command isn't guarded against.
+  moves and undo list the differences, and are refused until those are put back.
+- If something is saved in a copy while it's being undone, or after that was cut short, it's kept in
+  the game's .maze/undone. Every command on that game says so, and is refused until it's moved out.
+  Only a change to a door or a treasure, in the instant before that's removed, can be lost.
 - `restart` undoes one move at a time, so one that's interrupted leaves some moves made.
 - `build` needs a new or empty folder, and `share` never replaces a file.
 - `record` refuses moves that don't win the drawing as it's now written.

@@ -18,8 +18,7 @@ const treasure_picture = """
 pub fn write_room(folder: io.Folder, top: Str, tree: Tree, room: [Text]) {
   folder.make_folders(top, durable: false)
 
-  // Sorting puts each room before its contents.
-  for place in tree.things.keys().filter(place => place.starts_with(room)).sorted() {
+  for place in places_from(tree, room) {
     path = path_of(top, place[room.size..])
     match tree.things[place] {
       :room => folder.make_folders(path, durable: false)
@@ -30,6 +29,31 @@ pub fn write_room(folder: io.Folder, top: Str, tree: Tree, room: [Text]) {
   }
 
   folder.sync_tree(top)
+}
+
+// Removes what's left of all that `write_room` made. Anything else stays, and so does `top` then.
+pub fn remove_room(folder: io.Folder, top: Str, tree: Tree, room: [Text]) {
+  require not room.is_empty()
+
+  for place in reverse places_from(tree, room) {
+    path = path_of(top, place[room.size..])
+    stat = folder.stat(path) else continue
+    folder.with_parent(path, (parent, name) => {
+      thing = read_thing(parent, io.Entry { name, stat })
+      if thing != tree.things[place] { return }
+
+      if thing is :room {
+        _ = parent.remove_folder_if_empty(name, durable: place == room)
+      } else {
+        parent.remove(name, durable: false)
+      }
+    })
+  }
+}
+
+// A room and all that's inside it. Sorting puts each room before its contents.
+fn places_from(tree: Tree, room: [Text]) -> List<Place> {
+  tree.things.keys().filter(place => place.starts_with(room)).sorted()
 }
 
 // A door that leaves the maze is still made, since carrying its room may bring it back inside. The

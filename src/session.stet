@@ -13,6 +13,9 @@ const saved_path = ".maze/game.json"
 // Rooms are put together here, so that they appear in the maze whole, by one rename.
 const scratch_path = ".maze/scratch"
 
+// A copy that's undone leaves the maze by one rename too, and is taken apart here.
+const undone_path = ".maze/undone"
+
 data Saved {
   drawing: Text,
   moves: List<Move> = [],
@@ -27,6 +30,7 @@ pub type Trouble =
   | nothing_to_undo
   | damaged(Text)
   | changed_by_hand(List<Difference>)
+  | left_in_copy
 
 pub fn Trouble.message(self) -> Text {
   match self {
@@ -38,6 +42,8 @@ pub fn Trouble.message(self) -> Text {
       list = differences.map(each => "{room_path(each.place)} is {each.kind.name}").join(", ")
       "the rooms were changed by hand, so put them back to play on: {list}"
     }
+    :left_in_copy =>
+      "something of yours was in an undone copy, so move it out of the game's {undone_path}"
   }
 }
 
@@ -61,6 +67,7 @@ pub fn build(path: Path, drawing: Drawing) -> Session {
 
   // A build that was cut short leaves only the game's own folder.
   if folder.list_names().any(name => name != own_folder) { fail Trouble.folder_in_use }
+  if folder.exists(undone_path) { fail Trouble.folder_in_use }
 
   folder.make_folders(own_folder)
   folder.remove_tree(scratch_path)
@@ -125,6 +132,7 @@ fn Session.recover(edit self, unsettled: Move) {
 
   // The run that was cut short may not have synced its rename.
   @folder.sync_tree()
+  if unsettled is :carry_copy(room, _) { @remove_copy_of(@game.here + [room]) }
   @settle(if @real_tree == after.tree { after } else { @game })
 }
 
@@ -213,10 +221,20 @@ fn Session.change_folders(edit self, change: Change) {
       folders.write_room(@folder, scratch_path, @game.tree, from)
       @folder.rename_new(scratch_path, room_path(to))
     }
-    :discard(duplicate, _) => @folder.rename_new(room_path(duplicate), scratch_path)
+    :discard(duplicate, original) => {
+      @folder.rename_new(room_path(duplicate), undone_path)
+      @remove_copy_of(original)
+    }
   }
 
   @real_tree = folders.read_tree(@folder, rooms_path)
+}
+
+// A shell or an editor may have saved something in the copy since the rooms were read. If so, the
+// move stays unsettled until its owner has fetched that.
+fn Session.remove_copy_of(self, original: [Text]) {
+  folders.remove_room(@folder, undone_path, @game.tree, original)
+  if @folder.exists(undone_path) { fail Trouble.left_in_copy }
 }
 
 // Makes this the saved game, provided that the real folders are exactly its tree.

@@ -38,12 +38,25 @@ fn shell_in_a_copy() -> io.Folder {
   io.Folder.open_to_edit("g/rooms/castle/tower/wardrobe")
 }
 
+fn restart_after<E>(meddle: fn() fails E) {
+  var opened = open("g")
+  meddle()
+  opened.restart()
+}
+
 test "a file that's saved in a copy once a restart has begun is kept" {
   shell = shell_in_a_copy()
-  var opened = open("g")
-  shell.save("diary", "mine")
-  opened.restart() catch Trouble(_) {}
+  expect restart_after(() => shell.save("diary", "mine")) fails :left_in_copy
+  expect open("g") fails :left_in_copy
   expect shell.read("diary") == "mine".bytes
+
+  io.rename("g/.maze/undone/diary", "diary")
+  expect open("g").game.moves.is_empty()
+}
+
+test "a folder that still holds an undone copy isn't empty" {
+  Fs.files["g/.maze/undone/diary"] = copy "mine".bytes
+  expect build("g", parse_drawing(wardrobe())) fails :folder_in_use
 }
 
 table Belonging         | path: Str {
@@ -66,6 +79,8 @@ fn Belonging.leave_in(self, room: io.Folder) {
   }
 }
 
+fn open_and_restart() { open("g").restart() }
+
 test "wherever an undo stops, what's then left in the copy is kept" {
   belonging = each(Belonging.all)
   changes = each(0..=30)
@@ -78,8 +93,14 @@ test "wherever an undo stops, what's then left in the copy is kept" {
   // It may be too late, if the undo has removed the room that it was meant for.
   belonging.leave_in(shell) catch io.Error { reason: :missing, .. } { return }
   left = shell.stat(belonging.path)
-  expect open("g").restart() fails Trouble(_)
+  expect open_and_restart() fails :changed_by_hand(_) | :left_in_copy
   expect left is not none and shell.stat(belonging.path) == left
+
+  if io.exists("g/.maze/undone") {
+    shell.remove(belonging.path)
+    expect open("g").game.moves.is_empty()
+    expect io.list_names("g/.maze") == ["game.json"]
+  }
 }
 
 test "a saved game can't be edited to go through a wall, or past the allowance" {
