@@ -27,3 +27,22 @@ test "another file is clutter, and so is a treasure that was written in" {
   folder.save("rooms/{path}", "mine")
   expect read_tree(folder, "rooms").things.get(place(path)) == :clutter
 }
+
+test "nested rooms take a few trips down each, even past Linux's longest path" {
+  name = "a".repeat(each(1, 100, 255))
+  depth = 80
+  var nest = Tree(), room = Place()
+  for _ in 0..depth {
+    expect nest.add(room, name, :room)
+    room.push(name)
+  }
+
+  folder = io.Folder.open_or_create("game")
+  write_room(folder, "rooms", nest, [])
+  expect read_tree(folder, "rooms") == nest
+  remove_room(folder, "rooms/{name}", nest, [name])
+  expect read_tree(folder, "rooms") == Tree()
+
+  one_trip_to_each = depth * (depth + 1) / 2
+  expect Disk.open.calls.size <= 6 * one_trip_to_each
+}
