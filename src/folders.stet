@@ -21,7 +21,7 @@ pub fn write_room(folder: io.Folder, top: Str, tree: Tree, room: [Text]) {
   for place in places_from(tree, room) {
     path = path_of(top, place[room.size..])
     match tree.things[place] {
-      :room => folder.make_folders(path, durable: false)
+      :room => make_room(folder, path)
       :door(target) => make_link(folder, path, target)
       :treasure => folder.save_new(path, treasure_picture, durable: false)
       :clutter => panic("a drawn maze has no clutter")
@@ -54,6 +54,11 @@ pub fn remove_room(folder: io.Folder, top: Str, tree: Tree, room: [Text]) {
 // A room and all that's inside it. Sorting puts each room before its contents.
 fn places_from(tree: Tree, room: [Text]) -> List<Place> {
   tree.things.keys().filter(place => place.starts_with(room)).sorted()
+}
+
+// Given a path that's too long for one call, make_folders goes down afresh for each folder on it.
+fn make_room(folder: io.Folder, path: Str) {
+  folder.with_parent(path, (parent, name) => parent.make_folders(name, durable: false))
 }
 
 // A door that leaves the maze is still made, since carrying its room may bring it back inside. The
