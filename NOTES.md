@@ -1,7 +1,14 @@
 # Notes
 
 ## Open questions
-None.
+- Should `carry`, `undo` and `restart` work from a shell that's inside the room that has to move?
+  The limits in package.stet deny that. `may edit anything` allows it, but then nothing would
+  confine the program to the files that you name and the temporary folder.
+- Should a file manager's hidden file, such as .directory, stop play as any extra file does?
+  Otherwise copying and undo would need a rule for it.
+- Should names that look alike be one name, such as ❤ and ❤️, or é as one character and as two?
+  They differ, as they do to Linux, so a door that seems right can be a wall.
+- Should a copy keep its room's permissions, and undo put back folders' times? Neither does.
 
 ## Rules that must always hold
 1. The map always agrees with where the real links lead.
@@ -35,6 +42,7 @@ None.
 - If something is saved in a copy while it's being undone, or after that was cut short, it's kept in
   the game's .maze/undone. Every command on that game says so, and is refused until it's moved out.
   Only a change to a door or a treasure, in the instant before that's removed, can be lost.
+- A move or an undo that fails because of the disk may still have been made, whole. `look` tells.
 - `restart` undoes one move at a time, so one that's interrupted leaves some moves made.
 - `build` needs a new or empty folder, and `share` never replaces a file.
 - `record` refuses moves that don't win the drawing as it's now written.

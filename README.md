@@ -46,7 +46,8 @@ Each is a command too, and the rooms are really there, in game/rooms:
 
 A door is a wall if it would leave the maze, goes round and round, or names a room that isn't
 there. Bumping into one costs nothing. Your shell doesn't know about walls, so `cd` through the
-skylight really does take you out of the maze.
+skylight really does take you out of the maze. And `cd` out of a room before you carry it, or undo
+the move that brought it, or you'll be told that access is denied.
 
 Next, try mazes/lanterns.maze and mazes/lighthouse.maze.
 
@@ -91,13 +92,14 @@ Proved:
 - **Doors.** Following a door always ends, and ends where our statement of Linux's rules for links
   says. A door that leaves the maze or loops is a wall, and the player is always in a room of the
   maze.
-- **The map** lists all that was read from the folders and nothing else, each thing under its own
-  room, and shows every door with where it leads or as a wall. `look`, a move, `undo` and `restart`
-  do the same for the player's room.
+- **The map** has a line for everything that was read from the folders and for nothing else, each
+  under its own room, and shows every door with where it leads or as a wall. `look`, a move, `undo`
+  and `restart` do the same for the player's room.
 - **Moves.** The rules accept a move exactly when the game isn't won, a move is left, the way is
   open, and any room that comes along is inside yours and wouldn't go inside itself or onto
-  something of its name. Nobody gets more moves than the allowance. A refused move changes nothing
-  in the game, and writes no file, though opening the game first tidies up after any crash.
+  something of its name. Nobody gets more moves than the allowance. A move that the rules refuse
+  changes nothing in the game, and writes no file, though opening the game first tidies up after
+  any crash.
 - Carrying or copying a room brings all that's in it, with the same directions on every door, and
   changes nothing else.
 - **Undo,** when it succeeds, gives back the game from before the last move: the exact tree, the
@@ -113,6 +115,7 @@ Checked on every call, and it's proved that these checks can't be skipped:
   the file that you named, and the solution has to replay to the treasure, within the allowance.
 
 Only tested:
+- That what you type reaches the right rule, so that `undo`, say, undoes and doesn't restart.
 - That our rules for links are really Linux's, and that the folders are read, and read again after
   each change, as they really are. Random games are compared with the kernel's own answers, for the
   doors on the map and in each room, and with `mv` and `cp -a`. They win, run out of moves, undo,
@@ -120,9 +123,10 @@ Only tested:
 - That a legal move, an undo, `record` and `share` go through on disk, and that the next command
   finds the game as the last one left it.
 - That a crash, a power cut, a full disk or a second command never leaves half a move.
-- That undo never removes a file of yours, even after a crash.
+- That undo doesn't remove a file, folder or link of yours, even one that you put in a copy while
+  it's being undone, or after a crash. Such a thing is kept in the game's .maze/undone.
 - That the file that `record` leaves can be shared, that both commands keep your comments, and that
   a drawing that `record` refuses is untouched. Generated mazes vary the names, rooms, doors, moves
   and layout.
-- Reading drawings and link targets, and the rest of what's printed, such as a door's directions,
-  why it's a wall, "you are here" and the count of moves.
+- Reading drawings and link targets, and the rest of what's printed, such as the map's words for a
+  room or a treasure, a door's directions, why it's a wall, "you are here" and the count of moves.
