@@ -1,14 +1,7 @@
 # Notes
 
 ## Open questions
-- Should `carry`, `undo` and `restart` work from a shell that's inside the room that has to move?
-  The limits in package.stet deny that. `may edit anything` allows it, but then nothing would
-  confine the program to the files that you name and the temporary folder.
-- Should a file manager's hidden file, such as .directory, stop play as any extra file does?
-  Otherwise copying and undo would need a rule for it.
-- Should names that look alike be one name, such as ❤ and ❤️, or é as one character and as two?
-  They differ, as they do to Linux, so a door that seems right can be a wall.
-- Should a copy keep its room's permissions, and undo put back folders' times? Neither does.
+None.
 
 ## Rules that must always hold
 1. The map always agrees with where the real links lead.
@@ -21,6 +14,11 @@
 8. Whenever `record` says that it has recorded my solution, the file that it leaves is the same
    maze, with that solution, and can be shared.
 9. If `record` refuses, my drawing is untouched.
+10. A win that `solve` shows really wins when I play it. If I keep doing what the hints say, I reach
+    the treasure within the allowance.
+11. "Shortest", "can't win" and "can't be won" are always true. A search that gave up never passes
+    for one of them.
+12. `solve` and `hint` change nothing in my drawing or my game.
 
 ## Other rules
 - The player carries a room that's directly inside their own, one step a move, as
@@ -38,7 +36,8 @@
 - The exact tree means every name, kind of file, link target and treasure. Undo doesn't put back
   folders' times, and a copy gets new times and the usual permissions.
 - If the folders were changed by hand, even by one extra file, `map` shows them as they are. `look`,
-  moves and undo list the differences, and are refused until those are put back.
+  `hint`, moves and undo list the differences, and are refused until those are put back. A file
+  manager's hidden file, such as .directory, counts too.
 - If something is saved in a copy while it's being undone, or after that was cut short, it's kept in
   the game's .maze/undone. Every command on that game says so, and is refused until it's moved out.
   Only a change to a door or a treasure, in the instant before that's removed, can be lost.
@@ -50,5 +49,12 @@
   Linux's line ends and no byte-order mark.
 - Comments stay in a shared maze, so they can hold hints.
 - Capitals matter in names. A name can't begin with `-`, or be the, and, then, into or through.
+- Names that only look alike, such as ❤ and ❤️, are different names, as they are to Linux.
 - A drawing is indented with spaces or with tabs, and not both. Comments and empty lines don't count.
+- `solve` says that walking alone wins only if it does so within the allowance. It never gives up on
+  that question.
+- When `hint` gives up, the moves that are surely too few count from where the player stands. If it
+  was already looking for how many to undo, they're all the moves that are left.
+- After a crash, `hint` answers for the game as the next command will find it, and leaves the tidying
+  up to that command.
 - A command exits with 1 if it's refused or fails, and with 2 for a wrong command line.
