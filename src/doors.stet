@@ -2,7 +2,7 @@
 import ./tree { Place, Tree, show_place }
 
 // Linux gives up on a path after following this many links, whether or not they form a loop.
-const max_links = 40
+pub const max_links = 40
 
 pub type Destination = room(Place) | wall(Wall)
 
@@ -12,7 +12,7 @@ pub type Wall =
   | no_room(Place)  // the directions name this place, and it's neither a room nor a door
 
 // One part of a link's target. `outside` is the slash that an absolute target begins with.
-type Step = up | into(Text) | outside
+pub type Step = up | into(Text) | outside
 
 pub fn Wall.reason(self) -> Text {
   match self {
@@ -22,7 +22,7 @@ pub fn Wall.reason(self) -> Text {
   }
 }
 
-fn steps_of(target: Str) -> List<Step> {
+pub fn steps_of(target: Str) -> List<Step> {
   if target.starts_with("/") { return [:outside] }
 
   var steps = List<Step>()
