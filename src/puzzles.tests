@@ -1,6 +1,7 @@
 // Random mazes with a way to win them, for tests to draw from.
 import random { Rng }
 import ./game { Game, Move }
+import ./helpers { tree_of }
 import ./tree { Place, Thing, Tree }
 
 // The game is put together beside the text, and isn't read from it.
@@ -125,6 +126,27 @@ fn play_until_won(take game: Game, moves: [Move]) -> Game {
 fn moves_to_win(items: [Item], start: Place, moves: [Move]) -> Int {
   game = play_until_won(Game(tree_with(items), start, moves.size), moves)
   if game.is_won() { game.moves.size } else { 0 }
+}
+
+// Walking wins most random puzzles. Here the way to the treasure is a gate whose directions visit
+// boxes, which may have to be fetched first. It can't always be won.
+pub fn gated_game(seed: u64, allowance: Size) -> Game {
+  var rng = random.new(seed)
+  rooms: List<Text> = ["a", "b", "c"]
+  boxes: List<Text> = ["p", "q"]
+  var lines = rooms + ["vault", "vault/treasure.txt"], gate = ""
+  for room in rooms {
+    for door in ["x", "y"] { lines.push("{room}/{door} -> ../{pick(edit rng, rooms)}") }
+  }
+
+  for box in boxes {
+    path = "{pick(edit rng, rooms[..2])}/{box}"
+    lines.extend([path, "{path}/lid -> {pick(edit rng, ["..", "../x", "../../c"])}"])
+    gate.add("{pick(edit rng, rooms)}/{pick(edit rng, boxes)}/../../")
+  }
+
+  lines.push("{pick(edit rng, rooms)}/gate -> ../{gate}vault")
+  Game(tree_of(lines.map(line => line[..])), ["a"], allowance)
 }
 
 test "the puzzles have long solutions, with every kind of move" {
