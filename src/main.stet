@@ -2,6 +2,7 @@
 import cli
 import io
 import printf
+import ./advice
 import ./drawing { Drawing, parse_drawing }
 import ./game
 import ./player { act }
@@ -30,6 +31,7 @@ type Command =
   | carry_copy(game: cli.File, room: Text, way: Text)  // walk, and take a copy of a room along
   | undo(game: cli.File)  // take back the last move
   | restart(game: cli.File)  // take back every move
+  | solve(drawing: cli.File)  // find the shortest win of a drawn maze
   | record(game: cli.File, drawing: cli.File)  // write a won game's moves into its drawing
   | check(drawing: cli.File)  // replay a drawing's solution, without showing it
   | share(drawing: cli.File, new_file: cli.File)  // check a drawing, and save a copy for a friend
@@ -59,6 +61,7 @@ fn run(command: Command) {
     :carry_copy(game, room, way) => act(game.path(), :move(:carry_copy(room, way)))
     :undo(game) => act(game.path(), :undo)
     :restart(game) => act(game.path(), :restart)
+    :solve(drawing) => solve(drawing.path())
     :record(game, drawing) => record(game.path(), drawing.path())
     :check(drawing) => {
       won = solutions.check(io.read_text(drawing.path()))
@@ -72,6 +75,12 @@ fn run(command: Command) {
 }
 
 fn read_drawing(file: Path) -> Drawing { parse_drawing(io.read_text(file)) }
+
+fn solve(file: Path) {
+  claim never uses files except [files.read]
+
+  Console.print(advice.solve(read_drawing(file).opening).report())
+}
 
 fn record(folder: Path, file: Path) {
   // Success is reported only once this game's moves are in this file.
@@ -91,6 +100,7 @@ fn main() -> u8 {
   run(command) catch e {
     message = match e {
       io.Error(error) => "{error}"
+      advice.NoAdvice(reason) => reason.message()
       drawing.BadDrawing(bad) => bad.message()
       game.Refusal(refusal) => refusal.message()
       solutions.Unsolved(unsolved) => unsolved.message()
