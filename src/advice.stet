@@ -5,12 +5,20 @@ import ./phrases { show_move }
 import ./search { Means, Search }
 import ./views { count_moves }
 
-pub type NoAdvice = unwinnable(allowance: Int)
+pub type NoAdvice =
+  | unwinnable(allowance: Int)
+  | unsolved(too_few: Int, walk: List<Move>?, allowance: Int)
 
 pub fn NoAdvice.message(self) -> Text {
   match self {
     :unwinnable(allowance) => "this maze can't be won in {count_moves(allowance)}"
+    :unsolved(too_few, walk, allowance) =>
+      "{too_many_ways(too_few)}. {describe_walk(walk, allowance)}"
   }
+}
+
+fn too_many_ways(too_few: Int) -> Text {
+  "there are too many ways to try, but {too_few.with_noun("move is", "moves are")} surely too few"
 }
 
 pub data Solution { moves: List<Move>, walk: List<Move>?, allowance: Int }
@@ -33,23 +41,28 @@ spec fn wins(opening: Game, moves: [Move]) -> Bool {
   replayed(opening, moves) is some(game) and is_at_treasure(game)
 }
 
-pub fn solve(opening: Game) -> Solution uses nothing {
+pub fn solve(opening: Game, max_work: Int = search.max_work) -> Solution uses nothing {
   claim if succeeds {
     wins(opening, result.moves) and result.moves.size <= opening.allowance
   }
 
   claim if succeeds and result.walk is some(walk) { wins(opening, walk) }
 
-  walk = find_win(opening, :walking_alone)
-  moves = find_win(opening, :any_move) else fail NoAdvice.unwinnable(opening.allowance)
+  // Walking needs no limit, since it has only one position for each room.
+  walk = find_win(opening, :walking_alone, limit: none) catch _ { panic("there's no limit") }
+  win = find_win(opening, :any_move, max_work) catch gave_up {
+    fail NoAdvice.unsolved(gave_up.too_few, walk, opening.allowance)
+  }
+
+  moves = win else fail NoAdvice.unwinnable(opening.allowance)
   Solution { moves, walk, allowance: opening.allowance }
 }
 
-fn find_win(opening: Game, means: Means) -> List<Move>? {
-  claim if result is some(moves) { wins(opening, moves) }
+fn find_win(opening: Game, means: Means, limit: Int?) -> List<Move>? {
+  claim if succeeds and result is some(moves) { wins(opening, moves) }
 
   (atlas, history) = chart(opening, [])
-  moves = try Search(atlas, means).shortest_win(history[0], opening.allowance)
+  moves = try Search(atlas, means, limit).shortest_win(history[0], opening.allowance)
   confirm(opening, moves)
   moves
 }

@@ -9,6 +9,11 @@ pub type Spot = u32
 
 const top: Spot = 0
 
+// What each job adds to an atlas's work. See `search.max_work`.
+const work_per_item = 10
+const work_per_door = 80
+const work_per_step = 4
+
 // Positions are equal exactly when their trees and the player's rooms are.
 pub data Position { tree: u32, here: Spot }
 
@@ -38,6 +43,7 @@ pub type Atlas {
   labels: List<Label> = [],
   trees: Map<List<Item>, ()> = Map(),
   landings: Map<(u32, Spot), Landing?> = Map(),  // by tree and door, with none for a wall
+  pub readonly work: Int = 0,
 }
 
 // Returns an atlas of this maze, with the opening's position and the one after each legal move.
@@ -137,6 +143,10 @@ pub fn Atlas.rooms(self, position: Position) -> List<Spot> {
   @contents(position).filter(spot => @labels[items[spot].label].kind is :room)
 }
 
+pub fn Atlas.count_rooms_and_doors(self, position: Position) -> Int {
+  @trees.key_at(position.tree)[1..].count(item => @labels[item.label].kind is :room | :door(_))
+}
+
 // The open ways, in order of name. Of several that lead to the same room, only the first is listed.
 pub fn Atlas.ways(edit self, position: Position) -> List<Spot> {
   var reached = Set<Spot>()
@@ -161,6 +171,7 @@ pub fn Atlas.winning_way(edit self, position: Position) -> Spot? {
 // As doors.follow, but each door of a tree is only followed once, however many others go through
 // it.
 fn Atlas.follow(edit self, tree: u32, way: Spot) -> Spot? {
+  @work += work_per_step
   match @labels[@trees.key_at(tree)[way].label].kind {
     :room => return way
     :treasure | :clutter => return none
@@ -185,13 +196,20 @@ fn Atlas.explore(edit self, tree: u32, door: Spot) {
 
 // A door is a wall until its trail arrives, which is right if the trail comes back to that door.
 fn Atlas.set_out(edit self, tree: u32, door: Spot) -> Trail {
+  item = @trees.key_at(tree)[door]
+  @work += work_per_door + work_per_step * @directions(item).size
   @landings[(tree, door)] = none
-  Trail { door, at: Landing { room: @trees.key_at(tree)[door].room, links: 1 } }
+  Trail { door, at: Landing { room: item.room, links: 1 } }
+}
+
+fn Atlas.directions(self, door: Item) -> [Step] {
+  :door(steps) = @labels[door.label].kind else panic("a trail begins at a door")
+  steps
 }
 
 fn Atlas.advance(self, tree: u32, trail: Trail) -> Progress {
   items = @trees.key_at(tree)
-  :door(steps) = @labels[items[trail.door].label].kind else panic("a trail begins at a door")
+  steps = @directions(items[trail.door])
   var room = trail.at.room, links = trail.at.links
   for step in trail.step..steps.size {
     match steps[step] {
@@ -231,15 +249,18 @@ pub fn Atlas.after(edit self, position: Position, choice: Choice) -> Position? {
       if not @can_put(items, room, destination) { return none }
 
       (changed, here) = @put(items, room, destination, keeps_original: choice is :carry_copy(_, _))
+      @work += work_per_item * changed.size
       Position { tree: u32(@trees.position_or_insert(changed, ())), here }
     }
   }
 }
 
 fn Atlas.can_put(self, items: [Item], room: Spot, destination: Spot) -> Bool {
+  if @find(items, destination, @labels[items[room].label].name) is not none { return false }
+
   var outer = destination
   while outer > room { outer = items[outer].room }
-  outer != room and @find(items, destination, @labels[items[room].label].name) is none
+  outer != room
 }
 
 // Packs the tree afresh with a room put down in it, and returns the destination's new spot too.

@@ -149,6 +149,21 @@ pub fn gated_game(seed: u64, allowance: Size) -> Game {
   Game(tree_of(lines.map(line => line[..])), ["a"], allowance)
 }
 
+// The same game with 200 rooms that nobody can reach, so that a search is free to give up.
+pub fn padded(opening: Game) -> Game {
+  var tree = copy opening.tree
+  for number in 0..200 { expect tree.add([], "spare{number}", :room) }
+  Game(tree, opening.here, opening.allowance)
+}
+
+// Boxes that can be copied without end, and a corridor of this many rooms before the treasure.
+pub fn playroom(corridor: Int) -> Text {
+  var text = "moves 1000\nroom r0\n start\n"
+  for box in ["a", "b", "c", "d", "e"] { text.add(" room {box}\n  door out: up\n") }
+  for number in 1..=corridor + 1 { text.add(" door on: up into r{number}\nroom r{number}\n") }
+  "{text} treasure\n"
+}
+
 test "the puzzles have long solutions, with every kind of move" {
   solutions = List.filled_by(40, seed => random_puzzle(u64(seed)).won.moves)
   expect solutions.count(moves => moves.size >= 4) >= 5

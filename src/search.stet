@@ -3,7 +3,20 @@
 import ./atlas { Atlas, Choice, Position }
 import ./game { Move }
 
+// A search never gives up before it has reached more positions than this, or a larger one.
+const sure_positions = 20_000
+const sure_rooms_and_doors = 200
+
+// After that, it gives up once it has done this much work. Each job counts for at least the bytes
+// that it keeps, and at least one for every 10 ns or so that it takes.
+pub const max_work = 500_000_000
+const work_per_move = 250
+const work_per_visit = 4
+
 pub type Means = any_move | walking_alone
+
+// There's surely no win in `too_few` moves. Nothing is known about more.
+pub data GaveUp { too_few: Int }
 
 // A position's index in `Search.visits`.
 type Id = u32
@@ -16,14 +29,25 @@ data Visit {
   arrival: Link? = none,
 }
 
-pub type Search { atlas: Atlas, means: Means, visits: Map<Position, Visit> = Map() }
+pub type Search {
+  atlas: Atlas,
+  means: Means,
+  limit: Int?,  // on the work, its atlas's included
+  visits: Map<Position, Visit> = Map(),
+  work: Int = 0,
+  is_large: Bool = false,  // whether it's past the sure limits
+  too_few: Int = 0,
+}
 
-pub fn Search.new(take atlas: Atlas, means: Means) -> Search { Search { atlas, means } }
+pub fn Search.new(take atlas: Atlas, means: Means, limit: Int?) -> Search {
+  Search { atlas, means, limit }
+}
 
 // Returns none if there's no win in this many moves.
 pub fn Search.shortest_win(edit self, start: Position, moves: Int) -> List<Move>? {
   first = @id_of(start)
   @visits.value_at(first).moves_left = moves
+  @too_few = 0
 
   var level: List<Id> = [first], moves_left = moves
   while moves_left > 0 and not level.is_empty() {
@@ -32,8 +56,11 @@ pub fn Search.shortest_win(edit self, start: Position, moves: Int) -> List<Move>
       if @atlas.winning_way(@visits.key_at(id)) is some(way) {
         return @retrace(Link { choice: :walk(way), id })
       }
+
+      @spend(work_per_visit)
     }
 
+    @too_few += 1
     moves_left -= 1
     if moves_left > 0 { level = @next_level(level, moves_left) }
   }
@@ -42,7 +69,14 @@ pub fn Search.shortest_win(edit self, start: Position, moves: Int) -> List<Move>
 }
 
 fn Search.id_of(edit self, position: Position) -> Id {
-  Id(@visits.position_or_insert(position, Visit {}))
+  known = @visits.size
+  id = @visits.position_or_insert(position, Visit {})
+  if id == known and not @is_large {
+    @is_large =
+      @visits.size > sure_positions or @atlas.count_rooms_and_doors(position) > sure_rooms_and_doors
+  }
+
+  Id(id)
 }
 
 fn Search.next_level(edit self, level: [Id], moves_left: Int) -> List<Id> {
@@ -79,6 +113,15 @@ fn Search.find_exits(edit self, position: Position) -> List<Link> {
 fn Search.try_move(edit self, edit exits: List<Link>, position: Position, choice: Choice) {
   if @atlas.after(position, choice) is some(after) {
     exits.push(Link { choice, id: @id_of(after) })
+  }
+
+  @spend(work_per_move)
+}
+
+fn Search.spend(edit self, work: Int) {
+  @work += work
+  if @is_large and @limit is some(limit) and @work + @atlas.work > limit {
+    fail GaveUp { too_few: @too_few }
   }
 }
 

@@ -4,11 +4,11 @@ import ./game { Game }
 import ./helpers { place, tree_of, wardrobe }
 import ./model
 import ./phrases { show_move }
-import ./puzzles { gated_game, random_puzzle }
+import ./puzzles { gated_game, padded, playroom, random_puzzle }
 
-fn win_of(game: Game, means: Means = :any_move) -> List<Move>? {
+fn win_of(game: Game, means: Means = :any_move, limit: Int? = none) -> List<Move>? {
   (atlas, history) = chart(game, [])
-  Search(atlas, means).shortest_win(history[0], game.allowance)
+  Search(atlas, means, limit).shortest_win(history[0], game.allowance)
 }
 
 fn shown(win: List<Move>?) -> Text? { (try win).map(show_move).join(", ") }
@@ -66,4 +66,39 @@ test "a tie goes by the room's name before the way's" {
 test "a search ends when it runs out of positions, whatever the allowance" {
   tree = tree_of(["a", "a/box", "a/x -> ../b", "b", "b/x -> ../a", "c", "c/treasure.txt"])
   expect win_of(Game(tree, place("a"), 1 << 56), each(Means.all)) is none
+}
+
+test "a search may give up with 201 rooms and doors, and not with 200, whatever the treasures" {
+  count = each(200, 201)
+  var lines: List<Text> = ["a", "a/x -> ../b", "b"]
+  for number in 3..count { lines.extend(["r{number}", "r{number}/treasure.txt"]) }
+  game = Game(tree_of(lines.map(line => line[..])), place("a"), 5)
+  if count == 200 {
+    expect win_of(game, limit: 0) is none
+  } else {
+    expect win_of(game, limit: 0) fails GaveUp { too_few: 0 }
+  }
+}
+
+test "a search with no work to spare gives up at its 20,001st position" {
+  (atlas, history) = chart(parse_drawing(playroom(corridor: 20)).opening, [])
+  var search = Search(atlas, :any_move, limit: 0)
+  expect search.shortest_win(history[0], 1000) fails GaveUp { .. }
+  expect search.visits.size == 20_001
+}
+
+test "wherever a search gives up, the moves that it calls too few are too few" (seed: u64) {
+  game = padded(gated_game(seed, allowance: 5))
+  truth = win_of(game)
+  var limit = 0
+  loop {
+    win = win_of(game, limit: limit) catch gave_up {
+      expect gave_up.too_few < (truth?.size else game.allowance)
+      limit += 100 + limit / 4
+      continue
+    }
+
+    expect win == truth
+    break
+  }
 }
