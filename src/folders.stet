@@ -51,6 +51,13 @@ pub fn remove_room(folder: io.Folder, top: Str, tree: Tree, room: [Text]) {
   }
 }
 
+// Whether `remove_room` would leave nothing.
+pub fn can_remove_room(folder: io.Folder, top: Str, tree: Tree, room: [Text]) -> Bool {
+  stat = folder.stat(top) else return true
+  stat.kind is :folder
+    and read_tree(folder, top).things.all((place, thing) => tree.things.get(room + place) == thing)
+}
+
 // A room and all that's inside it. Sorting puts each room before its contents.
 fn places_from(tree: Tree, room: [Text]) -> List<Place> {
   tree.things.keys().filter(place => place.starts_with(room)).sorted()

@@ -95,6 +95,49 @@ pub fn open(path: Path) -> Session {
   }
 
   lock = folder.lock()
+  var (session, unsettled) = load(folder, lock)
+  if unsettled is some(move) { session.recover(move) }
+  session
+}
+
+// A game as it stood when it was read. It holds no lock.
+pub type Snapshot { pub readonly opening: Game, pub readonly game: Game }
+  claim identical(replayed(@opening, @game.moves), some(@game))
+
+// The game that a move would start from, or the same trouble. After a crash, nothing is tidied up.
+pub fn read_snapshot(path: Path) -> Snapshot {
+  claim never uses files except [files.read, io.Folder.lock]
+  claim if succeeds {
+    any load(_, _) returned loaded { loaded.0.real_tree == result.game.tree }
+  }
+
+  folder = io.Folder.open_to_read(path) catch io.Error { reason: :missing, .. } {
+    fail Trouble.no_game
+  }
+
+  lock = folder.lock(shared: true)
+  (session, unsettled) = load(folder, lock)
+  var game = session.game
+  if unsettled is some(move) and session.recovered(move) is some(recovered) {
+    if move is :carry_copy(room, _)
+        and not folders.can_remove_room(
+          session.folder,
+          undone_path,
+          game.tree,
+          game.here + [room],
+        ) {
+      fail Trouble.left_in_copy
+    }
+
+    game = recovered
+  }
+
+  check_same(game.tree, session.real_tree)
+  Snapshot { opening: session.drawing.opening, game }
+}
+
+// Returns the saved game, and any move that a crash left unsettled.
+fn load(take folder: io.Folder, take lock: io.Lock) -> (Session, Move?) {
   if not folder.exists(rooms_path) or not folder.exists(saved_path) { fail Trouble.no_game }
 
   contents = folder.read(saved_path)
@@ -102,9 +145,7 @@ pub fn open(path: Path) -> Session {
   drawing = parse_drawing(saved.drawing) catch e { fail Trouble.damaged(e.message()) }
   game = replay_saved(drawing.opening, saved.moves)
   real_tree = folders.read_tree(folder, rooms_path)
-  var session = Session { folder, lock, drawing, game, real_tree }
-  if saved.unsettled is some(move) { session.recover(move) }
-  session
+  (Session { folder, lock, drawing, game, real_tree }, saved.unsettled)
 }
 
 fn replay_saved(opening: Game, moves: [Move]) -> Game {
@@ -122,18 +163,22 @@ fn replay_saved(opening: Game, moves: [Move]) -> Game {
 
 // After a crash, the real folders say whether the unsettled move counts. If they match neither
 // side, it stays unsettled until someone has put them back.
+fn Session.recovered(self, unsettled: Move) -> Game? {
+  after = replay_saved(@game, [unsettled])
+  if @real_tree == after.tree { after } else if @real_tree == @game.tree { @game } else { none }
+}
+
 fn Session.recover(edit self, unsettled: Move) {
   claim identical(@drawing, old @drawing)
   claim @game.moves == old @game.moves
     or (@game.moves == old @game.moves + [unsettled] and @real_tree == @game.tree)
 
-  after = replay_saved(@game, [unsettled])
-  if @real_tree != @game.tree and @real_tree != after.tree { return }
+  game = @recovered(unsettled) else return
 
   // The run that was cut short may not have synced its rename.
   @folder.sync_tree()
   if unsettled is :carry_copy(room, _) { @remove_copy_of(@game.here + [room]) }
-  @settle(if @real_tree == after.tree { after } else { @game })
+  @settle(game)
 }
 
 pub fn Session.play(edit self, move: Move) {

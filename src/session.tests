@@ -20,6 +20,7 @@ test "a file that's left in a room after a crash is kept, and the move is settle
   crash_during(move, has_moved)
   Fs.files[diary] = copy "mine".bytes
 
+  expect read_snapshot("g") fails :changed_by_hand(_)
   expect open("g").undo() fails :changed_by_hand(_)
   expect open("g").restart() fails :changed_by_hand(_)
   expect open("g").play(:walk("window")) fails :changed_by_hand(_)
@@ -48,6 +49,7 @@ test "a file that's saved in a copy once a restart has begun is kept" {
   shell = shell_in_a_copy()
   expect restart_after(() => shell.save("diary", "mine")) fails :left_in_copy
   expect open("g") fails :left_in_copy
+  expect read_snapshot("g") fails :left_in_copy
   expect shell.read("diary") == "mine".bytes
 
   io.rename("g/.maze/undone/diary", "diary")
@@ -93,6 +95,7 @@ test "wherever an undo stops, what's then left in the copy is kept" {
   // It may be too late, if the undo has removed the room that it was meant for.
   belonging.leave_in(shell) catch io.Error { reason: :missing, .. } { return }
   left = shell.stat(belonging.path)
+  expect read_snapshot("g") fails :changed_by_hand(_) | :left_in_copy
   expect open_and_restart() fails :changed_by_hand(_) | :left_in_copy
   expect left is not none and shell.stat(belonging.path) == left
 
@@ -101,6 +104,25 @@ test "wherever an undo stops, what's then left in the copy is kept" {
     expect open("g").game.moves.is_empty()
     expect io.list_names("g/.maze") == ["game.json"]
   }
+}
+
+test "wherever a move or an undo stops, a snapshot changes nothing, and is the game that's opened next" {
+  move: Move = each(:carry("wardrobe", "window"), :carry_copy("wardrobe", "window"))
+  changes = each(0..=60)
+  _ = build("g", parse_drawing(wardrobe()))
+  Fs.failing_changes = [changes]
+  {
+    open("g").play(move)
+    open("g").undo()
+  } catch io.Error(_) {}
+
+  if changes == 60 { expect not Fs.failing_changes.is_empty() }  // So every change has had a turn.
+
+  Fs.failing_changes = [0]
+  snapshot = read_snapshot("g")
+  expect Fs.failing_changes == [0]
+  Fs.failing_changes = []
+  expect snapshot.game == open("g").game
 }
 
 test "a saved game can't be edited to go through a wall, or past the allowance" {
