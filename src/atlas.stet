@@ -57,6 +57,9 @@ pub fn chart(opening: Game, moves: [Move]) -> (Atlas, List<Position>) {
     history.push(position)
   }
 
+  // A search's work mustn't depend on the moves that led up to it.
+  atlas.landings.clear()
+  atlas.work = 0
   (atlas, history)
 }
 

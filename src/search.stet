@@ -8,7 +8,8 @@ const sure_positions = 20_000
 const sure_rooms_and_doors = 200
 
 // After that, it gives up once it has done this much work. Each job counts for at least the bytes
-// that it keeps, and at least one for every 10 ns or so that it takes.
+// that it keeps, and at least one for every 10 ns or so that it takes. It counts the
+// same in any search, and following a hint leaves only some of the jobs, so the next can't give up.
 pub const max_work = 500_000_000
 const work_per_move = 250
 const work_per_visit = 4
@@ -17,6 +18,8 @@ pub type Means = any_move | walking_alone
 
 // There's surely no win in `too_few` moves. Nothing is known about more.
 pub data GaveUp { too_few: Int }
+
+pub data Win { undos: Int, moves: List<Move> }
 
 // A position's index in `Search.visits`.
 type Id = u32
@@ -27,6 +30,7 @@ data Link { choice: Choice, id: Id }
 data Visit {
   moves_left: Int = 0,  // the most that it's been reached with
   arrival: Link? = none,
+  exits: List<Link>? = none,  // only looked for once it's known that no move from here wins
 }
 
 pub type Search {
@@ -34,6 +38,8 @@ pub type Search {
   means: Means,
   limit: Int?,  // on the work, its atlas's included
   visits: Map<Position, Visit> = Map(),
+  expanded: Int = 0,  // how many visits have their exits
+  hopeless: Int = 0,  // no number of moves wins from an id below this
   work: Int = 0,
   is_large: Bool = false,  // whether it's past the sure limits
   too_few: Int = 0,
@@ -43,17 +49,34 @@ pub fn Search.new(take atlas: Atlas, means: Means, limit: Int?) -> Search {
   Search { atlas, means, limit }
 }
 
-// Returns none if there's no win in this many moves.
-pub fn Search.shortest_win(edit self, start: Position, moves: Int) -> List<Move>? {
-  first = @id_of(start)
-  @visits.value_at(first).moves_left = moves
-  @too_few = 0
+// The shortest win after the fewest undos, or none if no undo helps. The last position is the
+// player's, and has `moves_left`.
+pub fn Search.nearest_win(edit self, history: [Position], moves_left: Int) -> Win? {
+  for undos in 0..history.size {
+    start = history[history.size - 1 - undos]
+    win = @shortest_win(start, moves_left + undos) catch gave_up {
+      fail if undos == 0 { gave_up } else { GaveUp { too_few: moves_left } }
+    }
 
+    if win is some(moves) { return Win { undos, moves } }
+  }
+
+  none
+}
+
+// Returns none if there's no win in this many moves. Only then can it be called again, and it
+// doesn't repeat what's been tried.
+fn Search.shortest_win(edit self, start: Position, moves: Int) -> List<Move>? {
+  first = @id_of(start)
+  if not @reach(first, moves, arrival: none) { return none }
+
+  @too_few = 0
   var level: List<Id> = [first], moves_left = moves
   while moves_left > 0 and not level.is_empty() {
     // Taking a room along is no help on the last move, and loses the tie to a walk.
     for id in level {
-      if @atlas.winning_way(@visits.key_at(id)) is some(way) {
+      if @visits.value_at(id).exits is none
+          and @atlas.winning_way(@visits.key_at(id)) is some(way) {
         return @retrace(Link { choice: :walk(way), id })
       }
 
@@ -65,6 +88,7 @@ pub fn Search.shortest_win(edit self, start: Position, moves: Int) -> List<Move>
     if moves_left > 0 { level = @next_level(level, moves_left) }
   }
 
+  if @expanded == @visits.size { @hopeless = @visits.size }
   none
 }
 
@@ -82,16 +106,26 @@ fn Search.id_of(edit self, position: Position) -> Id {
 fn Search.next_level(edit self, level: [Id], moves_left: Int) -> List<Id> {
   var next = List<Id>()
   for id in level {
-    for exit in @find_exits(@visits.key_at(id)) {
-      edit visit = @visits.value_at(exit.id)
-      if visit.moves_left >= moves_left { continue }
-      visit.moves_left = moves_left
-      visit.arrival = Link { choice: exit.choice, id }
-      next.push(exit.id)
+    exits = @visits.value_at(id).exits.take() else @find_exits(@visits.key_at(id))
+    for exit in exits {
+      if @reach(exit.id, moves_left, Link { choice: exit.choice, id }) { next.push(exit.id) }
     }
+
+    @spend(work_per_visit * exits.size)
+    @visits.value_at(id).exits = exits
   }
 
   next
+}
+
+// Returns false if the position has already been reached with as many moves left.
+fn Search.reach(edit self, id: Id, moves_left: Int, arrival: Link?) -> Bool {
+  edit visit = @visits.value_at(id)
+  if id < @hopeless or visit.moves_left >= moves_left { return false }
+
+  visit.moves_left = moves_left
+  visit.arrival = arrival
+  true
 }
 
 fn Search.find_exits(edit self, position: Position) -> List<Link> {
@@ -107,6 +141,7 @@ fn Search.find_exits(edit self, position: Position) -> List<Link> {
     for way in ways { @try_move(edit exits, position, :carry_copy(room, way)) }
   }
 
+  @expanded += 1
   exits
 }
 
