@@ -26,6 +26,7 @@ type Command =
   | play(game: cli.File)  // play at a prompt
   | map(game: cli.File)  // show every room, and where each door leads
   | look(game: cli.File)  // show the room that you're in
+  | hint(game: cli.File)  // show what to try next
   | walk(game: cli.File, way: Text)  // go through a door, or into a room inside yours
   | carry(game: cli.File, room: Text, way: Text)  // walk, and take a room along
   | carry_copy(game: cli.File, room: Text, way: Text)  // walk, and take a copy of a room along
@@ -56,6 +57,7 @@ fn run(command: Command) {
     :play(game) => player.play(game.path())
     :map(game) => act(game.path(), :map)
     :look(game) => act(game.path(), :look)
+    :hint(game) => player.hint(game.path())
     :walk(game, way) => act(game.path(), :move(:walk(way)))
     :carry(game, room, way) => act(game.path(), :move(:carry(room, way)))
     :carry_copy(game, room, way) => act(game.path(), :move(:carry_copy(room, way)))

@@ -2,6 +2,7 @@
 import io
 import printf
 import system
+import ./advice { NoAdvice }
 import ./game { Move, Refusal }
 import ./phrases { BadPhrase, parse_move }
 import ./session { Session, Trouble }
@@ -13,7 +14,7 @@ const help = """
   walk DOOR                go through a door, or into a room inside yours
   carry ROOM through DOOR  walk, and take a room along
   copy ROOM through DOOR   walk, and take a copy of a room along
-  These cost no move: look, map, undo, restart, help, quit
+  These cost no move: look, map, hint, undo, restart, help, quit
   """
 
 pub fn act(folder: Path, action: Action) {
@@ -61,6 +62,14 @@ pub fn show_map(opened: Session) -> Text {
   "{map}\n{views.status(opened.game)}"
 }
 
+// The game isn't locked during the search, which may take seconds.
+pub fn hint(folder: Path) {
+  claim never uses files except [files.read, io.Folder.lock]
+
+  snapshot = session.read_snapshot(folder)
+  Console.print(advice.hint(snapshot.opening, snapshot.game).report())
+}
+
 // The game is opened afresh for each line, so that it sees what other windows have done.
 pub fn play(folder: Path) {
   act(folder, :map)
@@ -83,9 +92,10 @@ fn read_reply() -> Text? {
 
 // A mistake gets an answer, and play goes on. A failure of the disk ends it.
 fn try_reply(folder: Path, reply: Str) {
-  act(folder, parse_action(reply)) catch e {
+  obey(folder, reply) catch e {
     reason = match e {
       BadPhrase(phrase) => "{phrase.message}"
+      NoAdvice(no_advice) => no_advice.message()
       Refusal(refusal) => refusal.message()
       Trouble(trouble) => trouble.message()
       io.Error(error) => fail error
@@ -93,6 +103,10 @@ fn try_reply(folder: Path, reply: Str) {
 
     Console.print("Sorry, {printf.replace_control_chars(reason)}.")
   }
+}
+
+fn obey(folder: Path, reply: Str) {
+  if reply == "hint" { hint(folder) } else { act(folder, parse_action(reply)) }
 }
 
 fn parse_action(reply: Str) -> Action {
