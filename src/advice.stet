@@ -59,6 +59,9 @@ pub fn solve(opening: Game, max_work: Int = search.max_work) -> Solution uses no
 
   claim if succeeds and result.walk is some(walk) { wins(opening, walk) }
 
+  // A search that gave up never passes for an answer.
+  claim (fails NoAdvice(:unsolved(_, _, _))) == (Search.nearest_win failed _)
+
   // Walking needs no limit, since it has only one position for each room.
   walk = find_win(opening, :walking_alone, limit: none) catch _ { panic("there's no limit") }
   win = find_win(opening, :any_move, max_work) catch gave_up {
@@ -82,6 +85,7 @@ pub fn hint(opening: Game, game: Game, max_work: Int = search.max_work) -> Hint 
   proved require identical(replayed(opening, game.moves), some(game))
 
   claim is_at_treasure(game) == fails Refusal(_)
+  claim (fails NoAdvice(:no_hint(_))) == (Search.nearest_win failed _)
 
   // Doing what it says never leaves the player without a way to win.
   claim if succeeds {

@@ -8,8 +8,8 @@ const sure_positions = 20_000
 const sure_rooms_and_doors = 200
 
 // After that, it gives up once it has done this much work. Each job counts for at least the bytes
-// that it keeps, and at least one for every 10 ns or so that it takes. It counts the
-// same in any search, and following a hint leaves only some of the jobs, so the next can't give up.
+// that it keeps, and at least one for every 10 ns or so that it takes. A job counts the same in any
+// search, and following a hint leaves only some of the jobs, so the next hint can't give up.
 pub const max_work = 500_000_000
 const work_per_move = 250
 const work_per_visit = 4
@@ -52,6 +52,9 @@ pub fn Search.new(take atlas: Atlas, means: Means, limit: Int?) -> Search {
 // The shortest win after the fewest undos, or none if no undo helps. The last position is the
 // player's, and has `moves_left`.
 pub fn Search.nearest_win(edit self, history: [Position], moves_left: Int) -> Win? {
+  // A search that gave up has no answer.
+  claim fails == Search.spend failed _
+
   for undos in 0..history.size {
     start = history[history.size - 1 - undos]
     win = @shortest_win(start, moves_left + undos) catch gave_up {
