@@ -130,6 +130,22 @@ fn Atlas.find(self, items: [Item], room: Spot, name: Name) -> Spot? {
   if item.room == room and @labels[item.label].name == name { spot } else { none }
 }
 
+// As `find`, with a cache, since long directions in a small maze pass the same things many times.
+inline fn Atlas.find_again(
+  self,
+  edit found: [Spot; 256],
+  items: [Item],
+  room: Spot,
+  name: Name,
+) -> Spot? {
+  edit spot = found[(31 * Int(room) + name) % found.size]
+  if spot == top or items[spot].room != room or @labels[items[spot].label].name != name {
+    spot = try @find(items, room, name)
+  }
+
+  spot
+}
+
 fn Atlas.find_here(self, position: Position, text: Str) -> Spot? {
   @find(@trees.key_at(position.tree), position.here, try @name_of(text))
 }
@@ -213,13 +229,13 @@ fn Atlas.directions(self, door: Item) -> [Step] {
 fn Atlas.advance(self, tree: u32, trail: Trail) -> Progress {
   items = @trees.key_at(tree)
   steps = @directions(items[trail.door])
-  var room = trail.at.room, links = trail.at.links
+  var room = trail.at.room, links = trail.at.links, found = [top; 256]
   for step in trail.step..steps.size {
     match steps[step] {
       :nowhere => return :wall
       :up => room = if room == top { return :wall } else { items[room].room }
       :into(name) => {
-        spot = @find(items, room, name) else return :wall
+        spot = @find_again(edit found, items, room, name) else return :wall
         match @labels[items[spot].label].kind {
           :room => room = spot
           :treasure | :clutter => return :wall

@@ -97,6 +97,19 @@ test "a way may take forty links, counting a door each time that it's used" {
   expect_same_moves(Game(tree, [], 1), Game(tree, [], 1))
 }
 
+test "directions may pass more things than the cache holds" {
+  var lines = List<Text>()
+  for number in 0..300 { lines.extend(["{number}", "{number}/x -> ../{number + 1}"]) }
+
+  lines.extend([
+    "300",
+    "far -> {List.filled_by(300, number => "{number}/../").join("")}260{"/x".repeat(30)}",
+  ])
+  game = Game(tree_of(lines.map(line => line[..])), [], 1)
+  (atlas, history) = chart(game, [:walk("far")])
+  expect atlas.place_of(history[1].tree, history[1].here) == ["290"]
+}
+
 test "of the ways to one room, only the first by code point is listed" {
   tree = tree_of(["a", "a/🐉 -> ..", "a/\u{ff5e} -> ..", "a/b", "a/Z -> b", "a/c -> b"])
   expect names_of_ways(tree, "a") == ["Z", "\u{ff5e}"]

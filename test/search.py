@@ -46,11 +46,12 @@ def boxes(count, *contents):
     return lines
 
 
-def ring(size, name=lambda number: f"r{number}", detour=""):
+def ring(size, name=lambda number: f"r{number}", detour="", door=""):
     """Copies of its box can be left in any of the rooms, so a ring of 10 has 10,230 positions."""
     lines = []
     for number in range(size):
-        lines += [f"room {name(number)}", f" door on: up {detour} into {name((number + 1) % size)}"]
+        lines += [f"room {name(number)}", f" {door}",
+                  f" door on: up {detour} into {name((number + 1) % size)}"]
     return lines + [" room box"]
 
 
@@ -79,9 +80,12 @@ expect(["solve", draw("named", *long_names, " start", *long_nest)], UNWINNABLE)
 through_all = " ".join(f"through d{number}" for number in range(39))
 detours = [f"door d{number}: {DETOUR}" for number in range(39)]
 chain = [f"door c{number}: {DETOUR} through c{number + 1}" for number in range(115)]
-slow_ring = [f"{line}\n door far: up through c0" if line.startswith("room") else line
-             for line in ring(10, detour=through_all)]
+slow_ring = ring(10, detour=through_all, door="door far: up through c0")
 expect(["solve", draw("slow", *slow_ring, " start", "room z", *detours, *chain)], UNWINNABLE)
+
+# Nearly all of this one's time goes on the 20,000 positions before it may give up.
+slowest = draw("slowest", *ring(12, door="door far: up through c0"), " start", "room z", *chain)
+expect(["solve", slowest], GAVE_UP)
 
 # Size alone is no reason to give up.
 corridor = [f"room r{number}\n door on: up into r{number + 1}" for number in range(100_000)]
