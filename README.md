@@ -35,6 +35,7 @@ The Wandering Wardrobe
 | `carry wardrobe through window` | walk, and take along a room that's inside yours |
 | `copy wardrobe through window` | walk, and take along a copy of it |
 | `look`, `map` | see your room, or the whole maze |
+| `hint` | see the first move of the shortest win, or else how many moves to undo |
 | `undo`, `restart` | get back one move, or all of them |
 
 Each is a command too, and the rooms are really there, in game/rooms:
@@ -68,6 +69,29 @@ a `start` and a `treasure`.
 
 Directions start from the door's own room, and are made of `up`, `up 2` (or `up two rooms`),
 `into ROOM` and `through DOOR`. A name is one word of letters, digits, `-`, `_` or emoji.
+
+## Solving it
+`./maze solve ours.maze` finds the shortest win, or says that the maze can't be won. It builds
+nothing, and ignores any recorded solution.
+
+    The shortest win takes 3 moves. The maze allows 3.
+      carry wardrobe through window
+      walk wardrobe
+      walk back
+    Walking alone can't win in 3 moves.
+
+Between equally short wins, the first move that differs decides: walk, then carry, then copy; then
+the room's name; then the way's name, by Unicode code point.
+
+Copies multiply, so `solve` and `hint` may give up with "there are too many ways to try", and say how
+many moves are surely too few. That doesn't mean that the maze can't be won. A search gives up once
+both of these are true:
+- It has reached more than 20,000 positions, or one with more than 200 rooms and doors.
+- It has done 500 million units of work. Trying a move counts about 250, and a carry or a copy adds
+  10 for each thing in the maze. Working out where a door leads counts 80, and 4 for each step.
+
+That's about a million tries in a small maze, and is the same on every computer. The mazes that we
+tried gave up within 5 seconds and half a gigabyte.
 
 ## Sharing it
 Win your maze, record how, and share it:
@@ -105,6 +129,8 @@ Proved:
 - **Undo,** when it succeeds, gives back the game from before the last move: the exact tree, the
   player's room and the moves left. A `restart` that succeeds gives back the game as it was drawn.
   If the folders that were read aren't the game's tree, undo refuses before it writes anything.
+- **`solve` and `hint`** only read files, though `hint` also takes the game's lock. If the search
+  gives up they're refused for that, and never give a win, a hint or "can't be won".
 
 Checked on every call, and it's proved that these checks can't be skipped:
 - Before a move or an undo, and after it, the tree that was last read from the folders has to be
@@ -113,6 +139,8 @@ Checked on every call, and it's proved that these checks can't be skipped:
   treasures, start and allowance, with the game's moves as the solution, and they have to win it.
 - Before `share` saves its text, it reads it back. That has to give the same maze and solution as
   the file that you named, and the solution has to replay to the treasure, within the allowance.
+- Before `solve` gives a win, it's played by the rules, and has to reach the treasure within the
+  allowance. So does a win that follows from a hint's move, or from its undos.
 
 Only tested:
 - That what you type reaches the right rule, so that `undo`, say, undoes and doesn't restart.
@@ -128,5 +156,11 @@ Only tested:
 - That the file that `record` leaves can be shared, that both commands keep your comments, and that
   a drawing that `record` refuses is untouched. Generated mazes vary the names, rooms, doors, moves
   and layout.
+- That "shortest", "can't win", "can't be won", "surely too few" and the fewest undos are true, and
+  how ties go. The search has its own quicker version of the rules. On generated mazes, that's
+  compared with the real rules move by move, and the answers with trying every game of up to four
+  moves.
+- That after one hint, the next ones lead on to the treasure and don't give up.
+- When a search gives up, and the time and memory that it takes.
 - Reading drawings and link targets, and the rest of what's printed, such as the map's words for a
   room or a treasure, a door's directions, why it's a wall, "you are here" and the count of moves.
