@@ -55,6 +55,6 @@ None.
   that question.
 - When `hint` gives up, the moves that are surely too few count from where the player stands. If it
   was already looking for how many to undo, they're all the moves that are left.
-- After a crash, `hint` answers for the game as the next command will find it, and leaves the tidying
-  up to that command.
+- After a crash, `hint` answers for the game as the next command will find it, and leaves the
+  tidying up to that command.
 - A command exits with 1 if it's refused or fails, and with 2 for a wrong command line.

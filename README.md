@@ -83,9 +83,9 @@ nothing, and ignores any recorded solution.
 Between equally short wins, the first move that differs decides: walk, then carry, then copy; then
 the room's name; then the way's name, by Unicode code point.
 
-Copies multiply, so `solve` and `hint` may give up with "there are too many ways to try", and say how
-many moves are surely too few. That doesn't mean that the maze can't be won. A search gives up once
-both of these are true:
+Copies multiply, so `solve` and `hint` may give up with "there are too many ways to try", and say
+how many moves are surely too few. That doesn't mean that the maze can't be won. A search gives up
+once both of these are true:
 - It has reached more than 20,000 positions, or one with more than 200 rooms and doors.
 - It has done 500 million units of work. Trying a move counts about 250, and a carry or a copy adds
   10 for each thing in the maze. Working out where a door leads counts 80, and 4 for each step.
