@@ -1,7 +1,11 @@
 # Notes
 
 ## Open questions
-None.
+- May undo delete the hidden files that are in a copy? The ticket has undo go ahead, and rule 7 has
+  it remove nothing of mine. A hidden file may be a diary, or an editor's unsaved work, so for now
+  they're kept in the game's .maze/hidden, which the program never empties.
+- Should a copy get the original's hidden files? For now it doesn't. We read rule 3 as met, since
+  they're no part of the maze, and the original keeps them.
 
 ## Rules that must always hold
 1. The map always agrees with where the real links lead.
@@ -19,6 +23,10 @@ None.
 11. "Shortest", "can't win" and "can't be won" are always true. A search that gave up never passes
     for one of them.
 12. `solve` and `hint` change nothing in my drawing or my game.
+13. Looking at the rooms in a file manager never changes where a door leads, or how many moves I
+    have left.
+14. Any change by hand is noticed, except to a hidden file: an ordinary file whose name begins with
+    a dot.
 
 ## Other rules
 - The player carries a room that's directly inside their own, one step a move, as
@@ -33,17 +41,20 @@ None.
 - A room can't be carried or copied into itself, or to a room that has something of its name.
 - A maze may have several treasures, and any of them wins. After a win there are no more moves,
   but undo works.
-- The exact tree means every name, kind of file, link target and treasure. Undo doesn't put back
-  folders' times, and a copy gets new times and the usual permissions.
+- The exact tree means every name, kind of file, link target and treasure, apart from hidden files.
+  Undo doesn't put back folders' times, and a copy gets new times and the usual permissions.
 - If the folders were changed by hand, even by one extra file, `map` shows them as they are. `look`,
-  `hint`, moves and undo list the differences, and are refused until those are put back. A file
-  manager's hidden file, such as .directory, counts too.
-- If something is saved in a copy while it's being undone, or after that was cut short, it's kept in
-  the game's .maze/undone. Every command on that game says so, and is refused until it's moved out.
-  Only a change to a door or a treasure, in the instant before that's removed, can be lost.
+  `hint`, moves and undo list the differences, and are refused until those are put back. Hidden files
+  are neither shown nor listed.
+- If something other than a hidden file is saved in a copy while it's being undone, or after that
+  was cut short, it's kept in the game's .maze/undone. Every command on that game says so, and is
+  refused until it's moved out. Only a change to a door or a treasure, in the instant before that's
+  removed, can be lost.
+- An undone copy's hidden files are kept without a word, in their folders, under the lowest free
+  number in .maze/hidden. Those folders are no longer rooms, so what's saved there isn't looked at.
 - A move or an undo that fails because of the disk may still have been made, whole. `look` tells.
 - `restart` undoes one move at a time, so one that's interrupted leaves some moves made.
-- `build` needs a new or empty folder, and `share` never replaces a file.
+- `build` needs a new or empty folder, without even a hidden file, and `share` never replaces a file.
 - `record` refuses moves that don't win the drawing as it's now written.
 - `record` indents each move with two spaces, or with one tab if the drawing has tabs. It saves with
   Linux's line ends and no byte-order mark.
