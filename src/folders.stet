@@ -76,11 +76,14 @@ fn make_link(folder: io.Folder, path: Str, target: Str) {
   })
 }
 
+// Hidden files are no part of the maze, so they're left out.
 pub fn read_tree(folder: io.Folder, top: Str) -> Tree {
   var tree = Tree(), unread: List<Place> = [[]]
   while unread.pop() is some(room) {
     opened = folder.subfolder(path_of(top, room))
     for entry in opened.list() {
+      if is_hidden_file(entry) { continue }
+
       thing = read_thing(opened, entry)
       if thing is :room { unread.push((copy room) + [entry.name]) }
       if not tree.add(room, entry.name, thing) { fail opened.error(entry.name, :changed) }
@@ -88,6 +91,12 @@ pub fn read_tree(folder: io.Folder, top: Str) -> Tree {
   }
 
   tree
+}
+
+// File managers and editors leave these behind. A drawing can't make one, as its names have no
+// dots.
+fn is_hidden_file(entry: io.Entry) -> Bool {
+  entry.stat.kind is :file and entry.name.starts_with(".")
 }
 
 fn read_thing(room: io.Folder, entry: io.Entry) -> Thing {

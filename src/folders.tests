@@ -28,6 +28,28 @@ test "another file is clutter, and so is a treasure that was written in" {
   expect read_tree(folder, "rooms").things.get(place(path)) == :clutter
 }
 
+test "a hidden file is left out, in any room, even if it can't be read" {
+  folder = io.Folder.open_or_create("game")
+  write_room(folder, "rooms", house(), [])
+  room = each("rooms", "rooms/a/b", "rooms/c")
+  name = each(".directory", ".treasure.txt", "...", system.decode_file_name(['.', 0xff]))
+  folder.save("{room}/{name}", treasure_picture, mode: each(0o644, 0o200))
+  expect read_tree(folder, "rooms") == house()
+}
+
+test "a folder, a link or a pipe is read, even if its name begins with a dot" {
+  folder = io.Folder.open_or_create("game")
+  write_room(folder, "rooms", Tree(), [])
+  folder.make_folders("rooms/.den")
+  folder.save("rooms/.den/.directory", "")
+  file_details.make_symlink_below(folder, "rooms/.link", ".den/.directory")
+  file_details.make_pipe("game/rooms/.pipe", 0o644)
+
+  var expected = tree_of([".den", ".link -> .den/.directory"])
+  expect expected.add([], ".pipe", :clutter)
+  expect read_tree(folder, "rooms") == expected
+}
+
 test "nested rooms take a few trips down each, even past Linux's longest path" {
   name = "a".repeat(each(1, 100, 255))
   depth = 80

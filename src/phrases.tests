@@ -23,6 +23,7 @@ test "a name is safe as a file's name and on a terminal" {
   name = each("hall", "Room_2", "küche", "बगीचा", "🐉")
   expect parse_name(name) == name
   expect parse_name(each("", "-x", "treasure.txt", "a b", "a\u{1b}", "a\u{202e}")) fails :bad_name
+  expect parse_name(each(".directory", ".", "a.b")) fails :bad_name
   expect parse_name("the") fails :joining_word
   expect parse_name("a".repeat(256)) fails :long_name
 }
