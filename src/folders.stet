@@ -51,7 +51,7 @@ pub fn remove_room(folder: io.Folder, top: Str, tree: Tree, room: [Text]) {
   }
 }
 
-// Whether `remove_room` would leave nothing.
+// Whether `remove_room` would leave nothing but hidden files, and the folders that they're in.
 pub fn can_remove_room(folder: io.Folder, top: Str, tree: Tree, room: [Text]) -> Bool {
   stat = folder.stat(top) else return true
   stat.kind is :folder

@@ -645,3 +645,44 @@ test "a folder that holds a hidden file isn't empty enough to build in" with sce
       == refusal("a maze needs a new or empty folder to be built in")
   })
 }
+
+test "a copy with hidden files in it is undone, and they're kept each time" with scenarios {
+  command = each("undo", "restart")
+  with_game(() => {
+    (room, map) = (output_of("look g"), output_of("map g"))
+    for number in 1..=2 {
+      _ = output_of("copy g wardrobe window")
+      write_file("g/rooms/castle/tower/wardrobe/.diary", "day {number}")
+      expect output_of("{command} g") == room
+      expect output_of("map g") == map
+    }
+
+    expect read_file("g/.maze/hidden/1/.diary") == "day 1"
+    expect read_file("g/.maze/hidden/2/.diary") == "day 2"
+    expect read_file("g/rooms/house/bedroom/wardrobe/.diary") is none
+  })
+}
+
+test "at the prompt, hidden files change nothing that's printed" with scenarios {
+  typed = "look\nmap\nhint\nundo\nwalk .directory\ncarry wardrobe window\nrestart\n"
+  with_game(() => {
+    _ = output_of("copy g wardrobe window")
+    without = run_command("play g", input: typed)
+    _ = output_of("copy g wardrobe window")
+    for room in [".", "house/bedroom", "house/bedroom/wardrobe", "castle/tower/wardrobe"] {
+      write_file("g/rooms/{room}/.directory", "")
+    }
+
+    expect run_command("play g", input: typed) == without
+  })
+}
+
+test "whatever fails, a copy with a hidden file in it is undone whole or not at all"
+    with scenarios {
+  set_time_limit(120s)
+  with_game(() => {
+    _ = output_of("copy g wardrobe window")
+    write_file("g/rooms/castle/tower/wardrobe/.diary", "mine")
+    check_all_or_nothing("undo g", reads: ["map g"])
+  })
+}

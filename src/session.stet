@@ -16,6 +16,9 @@ const scratch_path = ".maze/scratch"
 // A copy that's undone leaves the maze by one rename too, and is taken apart here.
 const undone_path = ".maze/undone"
 
+// The hidden files of each undone copy are kept here, in a numbered folder.
+const hidden_path = ".maze/hidden"
+
 data Saved {
   drawing: Text,
   moves: List<Move> = [],
@@ -276,10 +279,24 @@ fn Session.change_folders(edit self, change: Change) {
 }
 
 // A shell or an editor may have saved something in the copy since the rooms were read. If so, the
-// move stays unsettled until its owner has fetched that.
+// move stays unsettled until its owner has fetched that, unless it's only hidden files.
 fn Session.remove_copy_of(self, original: [Text]) {
   folders.remove_room(@folder, undone_path, @game.tree, original)
-  if @folder.exists(undone_path) { fail Trouble.left_in_copy }
+  if not @folder.exists(undone_path) { return }
+  if not folders.can_remove_room(@folder, undone_path, @game.tree, original) {
+    fail Trouble.left_in_copy
+  }
+
+  @keep_hidden_files()
+}
+
+// A hidden file mustn't hold up an undo, but it may be a diary or an editor's unsaved work. One
+// rename takes them all, even while a file manager is writing more.
+fn Session.keep_hidden_files(self) {
+  @folder.make_folders(hidden_path)
+  var number = 1
+  while @folder.exists("{hidden_path}/{number}") { number += 1 }
+  @folder.rename_new(undone_path, "{hidden_path}/{number}")
 }
 
 // Makes this the saved game, provided that the real folders are exactly its tree.

@@ -66,6 +66,8 @@ table Belonging         | path: Str {
   file_further_in       | "box/diary"
   empty_folder          | "den"
   link                  | "shortcut"
+  folder_with_dot       | ".den"
+  link_with_dot         | ".shortcut"
   note_on_treasure      | "box/treasure.txt"
   file_in_place_of_door | "back"
   link_in_place_of_door | "back"
@@ -75,8 +77,9 @@ table Belonging         | path: Str {
 fn Belonging.leave_in(self, room: io.Folder) {
   room.remove_tree(@path)
   match self {
-    :empty_folder => room.make_folders(@path)
-    :link | :link_in_place_of_door => file_details.make_symlink_below(room, @path, "mine")
+    :empty_folder | :folder_with_dot => room.make_folders(@path)
+    :link | :link_with_dot | :link_in_place_of_door =>
+      file_details.make_symlink_below(room, @path, "mine")
     else => room.save(@path, "mine")
   }
 }
@@ -104,6 +107,53 @@ test "wherever an undo stops, what's then left in the copy is kept" {
     expect open("g").game.moves.is_empty()
     expect io.list_names("g/.maze") == ["game.json"]
   }
+}
+
+test "wherever an undo stops, hidden files from before and after are kept, and play goes on" {
+  changes = each(0..=40)
+  shell = shell_in_a_copy()
+  shell.save("box/.diary", "before")
+  Fs.failing_changes = [changes]
+  open("g").undo() catch io.Error(_) {}
+  if changes == 40 { expect not Fs.failing_changes.is_empty() }  // So every change has had a turn.
+  Fs.failing_changes = []
+
+  shell.save(".directory", "after")
+  snapshot = read_snapshot("g")
+  expect snapshot.game == open("g").game
+  open_and_restart()
+  expect open("g").game == snapshot.opening
+  expect io.list_names("g/.maze") == ["game.json", "hidden"]
+  expect io.walk("g/.maze/hidden", _ => true).map(entry => entry.name)
+    == ["1", "1/.directory", "1/box", "1/box/.diary"]
+  expect io.read_text("g/.maze/hidden/1/box/.diary") == "before"
+  expect io.read_text("g/.maze/hidden/1/.directory") == "after"
+}
+
+test "a hidden file doesn't let another file in an undone copy go unnoticed" {
+  belonging = each(Belonging.all)
+  shell = shell_in_a_copy()
+  shell.save(".directory", "")
+  expect restart_after(() => belonging.leave_in(shell)) fails :left_in_copy
+  expect open("g") fails :left_in_copy
+  expect read_snapshot("g") fails :left_in_copy
+
+  shell.remove(belonging.path)
+  expect read_snapshot("g").game.moves.is_empty()
+  expect open("g").game.moves.is_empty()
+  expect io.list_names("g/.maze/hidden/1") == [".directory"]
+}
+
+test "after a crash, a hidden file doesn't change whether the move counts" {
+  move: Move = each(:carry("wardrobe", "window"), :carry_copy("wardrobe", "window"))
+  (has_moved, room) = each((false, "house/bedroom"), (true, "castle/tower"))
+  crash_during(move, has_moved)
+  io.Folder.open_to_edit("g/rooms").save("{room}/wardrobe/.directory", "", mode: each(0o644, 0o200))
+
+  moves: List<Move> = if has_moved { [move] } else { [] }
+  expect read_snapshot("g").game.moves == moves
+  expect open("g").game.moves == moves
+  expect open("g").play(:walk("wardrobe")) succeeds
 }
 
 test "wherever a move or an undo stops, a snapshot changes nothing, and is the game that's opened next" {
