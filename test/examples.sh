@@ -31,6 +31,16 @@ for verb in carry copy; do
   "$PROGRAM" map large | cmp - before
 done
 
+# A hidden file in each room of the copy is kept, down to the bottom of the nest.
+"$PROGRAM" copy large box out > /dev/null
+python3 -c '
+import os
+for _, _, _, room in os.fwalk("large/rooms/vault/box"):
+    os.close(os.open(".directory", os.O_CREAT, 0o644, dir_fd=room))'
+"$PROGRAM" undo large
+"$PROGRAM" map large | cmp - before
+test "$(find large/.maze/hidden -name .directory | wc -l)" -eq 2030
+
 # The same maze, with a tab for each space of its indents.
 sed ':again; s/^\(\t*\) /\1\t/; t again' large.maze > tabbed.maze
 "$PROGRAM" carry large box out
