@@ -179,9 +179,15 @@ fn Session.recover(edit self, unsettled: Move) {
   game = @recovered(unsettled) else return
 
   // The run that was cut short may not have synced its rename.
-  @folder.sync_tree()
+  @sync_folders()
   if unsettled is :carry_copy(room, _) { @remove_copy_of(@game.here + [room]) }
   @settle(game)
+}
+
+// sync_tree would open the hidden files too, and fail on one that only another user may read.
+fn Session.sync_folders(self) {
+  rooms = @real_tree.things.keys().filter(place => @real_tree.is_room(place))
+  @folder.sync_all(rooms.map(room => room_path(room)) + [rooms_path, hidden_path, own_folder, ""])
 }
 
 pub fn Session.play(edit self, move: Move) {

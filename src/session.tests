@@ -156,6 +156,23 @@ test "after a crash, a hidden file doesn't change whether the move counts" {
   expect open("g").play(:walk("wardrobe")) succeeds
 }
 
+fn count_opens(work: fn() fails io.Error | Trouble) -> Int {
+  before = Disk.open.calls.size
+  work()
+  Disk.open.calls.size - before
+}
+
+// Opening one would fail if it's another user's, as the swap file of a parent's editor may be.
+test "tidying up after a crash opens no hidden file" {
+  move: Move = each(:carry("wardrobe", "window"), :carry_copy("wardrobe", "window"))
+  crash_during(move, folders_have_moved: true)
+  without = count_opens(() => { _ = open("g") })
+
+  open("g").save([], unsettled: move)
+  Fs.files["g/rooms/castle/garden/.treasure.txt.swp"] = []
+  expect count_opens(() => { _ = open("g") }) == without
+}
+
 test "wherever a move or an undo stops, a snapshot changes nothing, and is the game that's opened next" {
   move: Move = each(:carry("wardrobe", "window"), :carry_copy("wardrobe", "window"))
   changes = each(0..=60)
