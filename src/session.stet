@@ -287,6 +287,9 @@ fn Session.change_folders(edit self, change: Change) {
 // A shell or an editor may have saved something in the copy since the rooms were read. If so, the
 // move stays unsettled until its owner has fetched that, unless it's only hidden files.
 fn Session.remove_copy_of(self, original: [Text]) {
+  // Nothing is put away without a word unless the check found only hidden files.
+  claim before Session.keep_hidden_files(_) { last folders.can_remove_room returned true }
+
   folders.remove_room(@folder, undone_path, @game.tree, original)
   if not @folder.exists(undone_path) { return }
   if not folders.can_remove_room(@folder, undone_path, @game.tree, original) {
@@ -299,6 +302,9 @@ fn Session.remove_copy_of(self, original: [Text]) {
 // A hidden file mustn't hold up an undo, but it may be a diary or an editor's unsaved work. One
 // rename takes them all, even while a file manager is writing more.
 fn Session.keep_hidden_files(self) {
+  // No file is removed or replaced, not even one that was kept earlier.
+  claim never uses files except [files.read, io.Folder.make_folders, io.Folder.rename_new]
+
   @folder.make_folders(hidden_path)
   var number = 1
   while @folder.exists("{hidden_path}/{number}") { number += 1 }
