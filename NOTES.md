@@ -54,7 +54,7 @@
   number in .maze/hidden. Those folders are no longer rooms, so what's saved there isn't looked at.
 - A move or an undo that fails because of the disk may still have been made, whole. `look` tells.
 - `restart` undoes one move at a time, so one that's interrupted leaves some moves made.
-- `build` needs a new or empty folder, without even a hidden file, and `share` never replaces a file.
+- `build` needs a new or empty folder, without even a hidden file. `share` never replaces a file.
 - `record` refuses moves that don't win the drawing as it's now written.
 - `record` indents each move with two spaces, or with one tab if the drawing has tabs. It saves with
   Linux's line ends and no byte-order mark.

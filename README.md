@@ -52,6 +52,17 @@ the move that brought it, or you'll be told that access is denied.
 
 Next, try mazes/lanterns.maze and mazes/lighthouse.maze.
 
+### Hidden files
+Open the rooms in a file manager or an editor whenever you like. The game ignores the hidden files
+that those leave behind, such as `.directory`, `.DS_Store` or `.treasure.txt.swp`. That's any
+ordinary file whose name begins with a dot, in any room.
+
+A hidden file goes along when its room is carried, but a copy doesn't get it. If you undo a copy
+that has some in it, they're kept in game/.maze/hidden, which you can delete when you like.
+
+Anything else is a change by hand, and has to be put back before you play on: a file with any other
+name, and a folder or a link, even one whose name begins with a dot.
+
 ## Drawing a maze
 Indent a line to put it inside a room, with spaces or with tabs but not both. A maze needs `moves`,
 a `start` and a `treasure`.
@@ -110,7 +121,7 @@ maze there, a maze has no largest size, and copies of copies grow quickly.
 
 ## What's proved, and what isn't
 The proofs start from the maze as the program holds it in memory, once the drawing and the folders
-have been read.
+have been read. Hidden files are left out of that, so below, a room or a tree doesn't include them.
 
 Proved:
 - **Doors.** Following a door always ends, and ends where our statement of Linux's rules for links
@@ -129,6 +140,7 @@ Proved:
 - **Undo,** when it succeeds, gives back the game from before the last move: the exact tree, the
   player's room and the moves left. A `restart` that succeeds gives back the game as it was drawn.
   If the folders that were read aren't the game's tree, undo refuses before it writes anything.
+  The step that moves an undone copy's hidden files to .maze/hidden removes and replaces no file.
 - **`solve` and `hint`** only read files, though `hint` also takes the game's lock. If the search
   gives up they're refused for that, and never give a win, a hint or "can't be won".
 
@@ -152,7 +164,10 @@ Only tested:
   finds the game as the last one left it.
 - That a crash, a power cut, a full disk or a second command never leaves half a move.
 - That undo doesn't remove a file, folder or link of yours, even one that you put in a copy while
-  it's being undone, or after a crash. Such a thing is kept in the game's .maze/undone.
+  it's being undone, or after a crash. Such a thing is kept in the game's .maze/undone, or in
+  .maze/hidden if it's a hidden file.
+- That hidden files, and nothing else, are ignored. A game in which they keep coming and going has
+  to print just what one without them does, even after a crash.
 - That the file that `record` leaves can be shared, that both commands keep your comments, and that
   a drawing that `record` refuses is untouched. Generated mazes vary the names, rooms, doors, moves
   and layout.
