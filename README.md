@@ -121,7 +121,8 @@ maze there, a maze has no largest size, and copies of copies grow quickly.
 
 ## What's proved, and what isn't
 The proofs start from the maze as the program holds it in memory, once the drawing and the folders
-have been read. Hidden files are left out of that, so below, a room or a tree doesn't include them.
+have been read. Below, the "tree" is all its rooms, doors and treasures. Hidden files are no part of
+it, or of what's in a room.
 
 Proved:
 - **Doors.** Following a door always ends, and ends where our statement of Linux's rules for links
@@ -132,21 +133,23 @@ Proved:
   and `restart` do the same for the player's room.
 - **Moves.** The rules accept a move exactly when the game isn't won, a move is left, the way is
   open, and any room that comes along is inside yours and wouldn't go inside itself or onto
-  something of its name. Nobody gets more moves than the allowance. A move that the rules refuse
-  changes nothing in the game, and writes no file, though opening the game first tidies up after
-  any crash.
+  something of its name. Nobody gets more moves than the allowance.
+- A move that those rules refuse changes nothing and writes no file. If the folders that were read
+  had been changed by hand, a move or an undo is refused before it writes anything. In both cases,
+  opening the game may first tidy up after a crash.
 - Carrying or copying a room brings all that's in it, with the same directions on every door, and
   changes nothing else.
 - **Undo,** when it succeeds, gives back the game from before the last move: the exact tree, the
   player's room and the moves left. A `restart` that succeeds gives back the game as it was drawn.
-  If the folders that were read aren't the game's tree, undo refuses before it writes anything.
-  The step that moves an undone copy's hidden files to .maze/hidden removes and replaces no file.
+- Moving an undone copy's hidden files to .maze/hidden removes and replaces no file. That the rest
+  of the undo spares them is only tested.
 - **`solve` and `hint`** only read files, though `hint` also takes the game's lock. If the search
   gives up they're refused for that, and never give a win, a hint or "can't be won".
 
 Checked on every call, and it's proved that these checks can't be skipped:
 - Before a move or an undo, and after it, the tree that was last read from the folders has to be
-  exactly the game's.
+  exactly the game's. The second check comes once the room has moved. So if you change the folders
+  while a command runs, it may be refused and yet count. Put your change back, and `look` tells.
 - Before `record` saves its text, it reads it back. That has to give the same title, rooms, doors,
   treasures, start and allowance, with the game's moves as the solution, and they have to win it.
 - Before `share` saves its text, it reads it back. That has to give the same maze and solution as
@@ -164,8 +167,10 @@ Only tested:
   finds the game as the last one left it.
 - That a crash, a power cut, a full disk or a second command never leaves half a move.
 - That undo doesn't remove a file, folder or link of yours, even one that you put in a copy while
-  it's being undone, or after a crash. Such a thing is kept in the game's .maze/undone, or in
-  .maze/hidden if it's a hidden file.
+  it's being undone, or after a crash. Such a thing is kept in the game's .maze/undone, and you're
+  told. Hidden files go to .maze/hidden without a word, and so does anything that's saved beside
+  them at the end of the undo or later, so look there before you delete it. A change to a copy's
+  door or treasure, in the instant before that's removed, is lost.
 - That hidden files, and nothing else, are ignored. A game in which they keep coming and going has
   to print just what one without them does, even after a crash.
 - That the file that `record` leaves can be shared, that both commands keep your comments, and that
