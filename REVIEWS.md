@@ -62,3 +62,64 @@ README.md or NOTES.md names each of these gaps. I saw each one, and each could h
   trillion. No single move, hint, solve, check or restart took over 3 s.
 
 Not tried: playing as a user other than root, or a real power cut.
+
+## 2027-01-08, second review, at 835740d
+Two small bugs. Neither needs luck with timing, and neither loses a file.
+
+### Bugs
+**1. After a carry is denied, moving that room by hand goes unnoticed and costs a move.**
+- Input: the carry is denied because the shell is in the room, as README.md warns.
+
+      maze build mazes/wardrobe.maze game
+      (cd game/rooms/house/bedroom/wardrobe && maze carry ../../../.. wardrobe window)
+      mv game/rooms/house/bedroom/wardrobe game/rooms/castle/tower/
+      maze look game
+
+- Right answer: `look` is refused with "the rooms were changed by hand", as it is without the denied
+  carry. By rules 4 and 14 in NOTES.md, a refused move changes nothing, and any change by hand is
+  noticed. Nothing crashed here, and the disk didn't fail.
+- What it did: the carry exited with 1, but `look` exited with 0 and said "You are in /castle/tower"
+  and "2 moves left". Putting the wardrobe back then counted as a change by hand, and `undo` was
+  refused. Likewise, after a denied undo of a copy, `rm -r` of the copy went unnoticed and gave a
+  move back. With a `look` between the carry and the `mv`, the answer is right.
+
+**2. `solve` and `hint` can take 26 seconds to give up.**
+- Input: `maze solve` on the drawing that this Python prints, or `maze hint` once it's built. It has
+  187 rooms and doors, in 1.2 MB. It's contrived, so only a stranger's maze is likely to do this.
+
+      print("moves 20\nroom vault\n treasure\nroom p\n room d")
+      for i in range(155): print(f"door c{i}:", "into p into d up 2 " * 400, f"through c{i+1}")
+      print("room hall\n start\n door c0: up through c0")
+      for i in range(9): print(f" room box{i}\n  door out: up\n  door c0: up through c0")
+
+- Right answer: the ticket for `solve` (1d48562) says that giving up comes within about ten seconds.
+  README.md reports 5 seconds for the mazes that were tried.
+- What it did: each gave up after 26 s of processor time. The "slowest" maze of test/search.py took
+  2.3 s on the same machine.
+
+### For the owner to decide
+- **Should a `restart` that's denied still take back some moves?** Win the wardrobe maze, and run
+  `restart` from a shell in the wardrobe. It says only that access is denied, but two of the three
+  moves are undone, so the win can't be recorded. NOTES.md allows this for one that's interrupted.
+  At the prompt, a carry that's denied in this way ends `play`.
+- **Should `record` change a read-only drawing?** Run as root, it replaced one with mode 444. A hard
+  link to that drawing kept the old text.
+- **Should `build` take a folder that holds only .maze?** NOTES.md says that it needs an empty one.
+  With a won game's rooms/ moved elsewhere, `build` replaced its saved drawing and moves without a
+  word. It also deletes whatever is in .maze/scratch.
+
+### Tried, with nothing else found
+- Carry, copy, undo and restart from every folder of a game, by relative and absolute paths, inside
+  and outside the temporary folder. Commands from a deleted folder, and with odd values of TMPDIR.
+- 14,400 links made by hand, with `.`, doubled or trailing slashes, and files on the way. The map
+  agreed with the kernel on all of them.
+- Names and titles with joined emoji, flags, Persian, Thai, or the program's own words. Of the emoji
+  that I tried, only the keycaps for # and * are refused as names.
+- A game that's rebuilt under an open prompt, or copied by `cp -al` or `tar`. Drawings from pipes,
+  a gift cut short at every byte, and 100 races each of three builds and of three shares.
+- The prompt on a terminal, with Ctrl-C and Ctrl-D, and 20,000 lines of junk through a pipe.
+- 2,100 commands while hidden files were being made, renamed and removed, on ext4 and on tmpfs.
+- Rooms 1,100 deep, with a limit of 1,024 open files. A restart after 200 carries among 400 rooms
+  took 5 s, and after 400 carries among 900 rooms it took 33 s.
+
+Still not tried: playing as a user other than root, or a real power cut.
