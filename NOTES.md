@@ -1,11 +1,7 @@
 # Notes
 
 ## Open questions
-- May undo delete the hidden files that are in a copy? The ticket has undo go ahead, and rule 7 has
-  it remove nothing of mine. A hidden file may be a diary, or an editor's unsaved work, so for now
-  they're kept in the game's .maze/hidden, which the program never empties.
-- Should a copy get the original's hidden files? For now it doesn't. We read rule 3 as met, since
-  they're no part of the maze, and the original keeps them.
+None.
 
 ## Rules that must always hold
 1. The map always agrees with where the real links lead.
@@ -50,8 +46,10 @@
   was cut short, it's kept in the game's .maze/undone. Every command on that game says so, and is
   refused until it's moved out. Only a change to a door or a treasure, in the instant before that's
   removed, can be lost.
+- A copy doesn't get the original's hidden files, which are no part of the maze.
 - An undone copy's hidden files are kept without a word, in their folders, under the lowest free
-  number in .maze/hidden. Those folders are no longer rooms, so what's saved there isn't looked at.
+  number in .maze/hidden, which the program never empties. Those folders are no longer rooms, so
+  what's saved there isn't looked at.
 - A move or an undo that fails because of the disk may still have been made, whole. `look` tells.
 - `restart` undoes one move at a time, so one that's interrupted leaves some moves made.
 - `build` needs a new or empty folder, without even a hidden file. `share` never replaces a file.
