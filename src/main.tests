@@ -686,3 +686,35 @@ test "whatever fails, a copy with a hidden file in it is undone whole or not at 
     check_all_or_nothing("undo g", reads: ["map g"])
   })
 }
+
+fn left_in(folder: Str) -> Text {
+  "something of yours was in an undone copy, so move it out of the game's .maze/{folder}"
+}
+
+const attic_with_tin = attic.replace("door lid: up two rooms and into the shed", "room tin")
+
+test "a story that's saved in a kept copy stops play until it's moved out" with scenarios {
+  with_drawing(() => {
+    write_file("attic.maze", attic_with_tin)
+    _ = output_of("build attic.maze game")
+    expect output_of("copy game trunk ladder")
+      == "You are in /yard.\n  shed/\n  trunk/\n2 moves left.\n"
+    write_file("game/rooms/yard/trunk/tin/.directory", "[Dolphin]\n")
+    expect output_of("undo game")
+      == "You are in /house/attic.\n  ladder (up 2, into yard) → /yard\n  trunk/\n3 moves left.\n"
+    write_file("game/.maze/hidden/1/tin/.diary", "day 1\n")
+    expect output_of("walk game ladder") == "You are in /yard.\n  shed/\n2 moves left.\n"
+
+    write_file("game/.maze/hidden/10/poem.txt", "A poem.\n")
+    write_file("game/.maze/hidden/2/list.txt", "A list.\n")
+    expect run_command("hint game") == refusal(left_in("hidden/2"))
+    write_file("game/.maze/hidden/1/tin/story.txt", "Once upon a time\n")
+    expect run_command("walk game shed") == refusal(left_in("hidden/1"))
+
+    for file in ["1/tin/story.txt", "2/list.txt", "10/poem.txt"] {
+      scenarios.remove_file("game/.maze/hidden/{file}")
+    }
+
+    expect output_of("walk game shed").ends_with("You found the treasure in 2 moves!\n")
+  })
+}
