@@ -2,6 +2,7 @@
 import server/scenarios {
   CommandResult, check_all_or_nothing, check_concurrent, read_file, run_command, write_file,
 }
+import sim
 import ./helpers { wardrobe }
 import ./layouts { Layout }
 
@@ -717,4 +718,58 @@ test "a story that's saved in a kept copy stops play until it's moved out" with 
 
     expect output_of("walk game shed").ends_with("You found the treasure in 2 moves!\n")
   })
+}
+
+test "every command on a game is refused while a kept copy holds something of mine" with scenarios {
+  with_game(() => {
+    win()
+    map = output_of("map g")
+    write_file("g/.maze/hidden/1/story.txt", "mine")
+    for command in ["play", "map", "look", "hint", "undo", "restart"].map(verb => "{verb} g")
+        + ["walk g back", "carry g wardrobe window", "copy g wardrobe window", "record g w.maze"] {
+      expect run_command(command) == refusal(left_in("hidden/1"))
+    }
+
+    scenarios.remove_file("g/.maze/hidden/1/story.txt")
+    expect output_of("map g") == map and read_file("w.maze") == wardrobe()
+  })
+}
+
+// Runs a command, and meddles just before its nth file operation. It's none if there are fewer.
+fn run_meddled(command: Str, operation: Int, meddle: concurrent fn()) -> CommandResult? {
+  (outcome, meddled) =
+    sim.pause_at_file_operation(operation, 1m, () => run_command(command), _ => meddle())
+  if meddled is none { none } else { outcome }
+}
+
+test "whenever a story is saved in a copy that's being undone, I'm told where it is"
+    with scenarios {
+  set_time_limit(120s)
+  with_drawing(() => {
+    var operation = 0, seen = Set<Text>()
+    loop {
+      operation += 1
+      game = "g{operation}"
+      _ = output_of("build w.maze {game}")
+      _ = output_of("copy {game} wardrobe window")
+      write_file("{game}/rooms/castle/tower/wardrobe/.directory", "")
+      _ = run_meddled("undo {game}", operation, () => {
+        write_file("{game}/{find_copy(game)}/story.txt", "mine")
+      }) else break
+
+      folder = find_copy(game)
+      seen.add(folder)
+      expect read_file("{game}/{folder}/story.txt") == "mine"
+      expect run_command("look {game}").stderr.contains(folder)
+    }
+
+    expect seen.size == 3
+  })
+}
+
+// Where a shell that was left in the copied wardrobe is now.
+fn find_copy(game: Str) -> Text {
+  ["rooms/castle/tower/wardrobe", ".maze/undone", ".maze/hidden/1"].first_where(
+    folder => read_file("{game}/{folder}/.directory") is not none
+  ) else panic("a hidden file is never removed")
 }

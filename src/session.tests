@@ -144,6 +144,35 @@ test "a hidden file doesn't let another file in an undone copy go unnoticed" {
   expect io.list_names("g/.maze/hidden/1") == [".directory"]
 }
 
+type Kind = file | folder | link | pipe
+
+test "a game opens only if its kept copies hold nothing but folders and hidden files" {
+  kind = each(Kind.all)
+  name = each("mine", ".mine", "treasure.txt")
+  room = each("1", "1/box/den", "7/.den")
+  _ = build("g", parse_drawing(wardrobe()))
+  kept = io.Folder.open_or_create("g/.maze/hidden")
+  kept.make_folders(room)
+  path = "{room}/{name}"
+  match kind {
+    :file => kept.save(path, "mine")
+    :folder => kept.make_folders(path)
+    :link => file_details.make_symlink_below(kept, path, "elsewhere")
+    :pipe => {
+      file_details.make_pipe("g/.maze/hidden/pipe", 0o644)
+      kept.rename("pipe", path, durable: false)
+    }
+  }
+
+  if kind is :link | :pipe or (kind is :file and name != ".mine") {
+    expect open("g") fails Trouble(_)
+    expect read_snapshot("g") fails Trouble(_)
+    kept.rename(path, "fetched", durable: false)
+  }
+
+  expect read_snapshot("g").game == open("g").game
+}
+
 test "after a crash, a hidden file doesn't change whether the move counts" {
   move: Move = each(:carry("wardrobe", "window"), :carry_copy("wardrobe", "window"))
   (has_moved, room) = each((false, "house/bedroom"), (true, "castle/tower"))
