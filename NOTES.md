@@ -23,6 +23,7 @@ None.
     have left.
 14. Any change by hand is noticed, except to a hidden file: an ordinary file whose name begins with
     a dot.
+15. Nothing of mine but a hidden file is put away without my being told.
 
 ## Other rules
 - The player carries a room that's directly inside their own, one step a move, as
@@ -48,8 +49,8 @@ None.
   removed, can be lost.
 - A copy doesn't get the original's hidden files, which are no part of the maze.
 - An undone copy's hidden files are kept without a word, in their folders, under the lowest free
-  number in .maze/hidden, which the program never empties. Those folders are no longer rooms, so
-  what's saved there isn't looked at.
+  number in .maze/hidden, which the program never empties. What's put beside those numbered folders
+  isn't looked at.
 - A move or an undo that fails because of the disk may still have been made, whole. `look` tells.
 - `restart` undoes one move at a time, so one that's interrupted leaves some moves made.
 - `build` needs a new or empty folder, without even a hidden file. `share` never replaces a file.

@@ -58,7 +58,10 @@ that those leave behind, such as `.directory`, `.DS_Store` or `.treasure.txt.swp
 ordinary file whose name begins with a dot, in any room.
 
 A hidden file goes along when its room is carried, but a copy doesn't get it. If you undo a copy
-that has some in it, they're kept in game/.maze/hidden, which you can delete when you like.
+that has some in it, they're kept in a numbered folder in game/.maze/hidden. A shell or an editor
+that you left in the copy goes on saving there. So while such a folder holds anything but hidden
+files and folders, every command on that game is refused, and says which one to move it out of. If
+`look` works and you don't want the hidden files, you can delete game/.maze/hidden.
 
 Anything else is a change by hand, and has to be put back before you play on: a file with any other
 name, and a folder or a link, even one whose name begins with a dot.
@@ -168,9 +171,9 @@ Only tested:
 - That a crash, a power cut, a full disk or a second command never leaves half a move.
 - That undo doesn't remove a file, folder or link of yours, even one that you put in a copy while
   it's being undone, or after a crash. Such a thing is kept in the game's .maze/undone, and you're
-  told. Hidden files go to .maze/hidden without a word, and so does anything that's saved beside
-  them at the end of the undo or later, so look there before you delete it. A change to a copy's
-  door or treasure, in the instant before that's removed, is lost.
+  told. Hidden files go to .maze/hidden without a word, and you're told of anything but a folder
+  that's saved beside them at the end of the undo or later. A change to a copy's door or treasure,
+  in the instant before that's removed, is lost.
 - That hidden files, and nothing else, are ignored. A game in which they keep coming and going has
   to print just what one without them does, even after a crash.
 - That the file that `record` leaves can be shared, that both commands keep your comments, and that

@@ -93,10 +93,17 @@ pub fn read_tree(folder: io.Folder, top: Str) -> Tree {
   tree
 }
 
+// All that's below `top` at any depth, apart from folders. There's nothing unless it's a folder.
+pub fn files_below(folder: io.Folder, top: Str) -> List<io.Entry> {
+  if folder.stat(top)?.kind != :folder { return [] }
+  folder.walk(top, _ => true).filter(entry => entry.stat.kind is not :folder)
+}
+
 // File managers and editors leave these behind. A drawing can't make one, as its names have no
 // dots.
-fn is_hidden_file(entry: io.Entry) -> Bool {
-  entry.stat.kind is :file and entry.name.starts_with(".")
+pub fn is_hidden_file(entry: io.Entry) -> Bool {
+  name = entry.name.cut_last('/').1 else entry.name
+  entry.stat.kind is :file and name.starts_with(".")
 }
 
 fn read_thing(room: io.Folder, entry: io.Entry) -> Thing {
@@ -113,6 +120,11 @@ fn is_treasure(room: io.Folder, file: io.Entry) -> Bool {
   file.name == treasure_name
     and file.stat.size == treasure_picture.size
     and room.read(file.name) == treasure_picture.bytes
+}
+
+// The paths of `top`, and of each room of the tree that it holds.
+pub fn room_paths(top: Str, tree: Tree) -> List<Text> {
+  tree.things.keys().filter(place => tree.is_room(place)).map(room => path_of(top, room)) + [top]
 }
 
 pub fn path_of(top: Str, place: [Text]) -> Text {

@@ -33,7 +33,7 @@ pub type Trouble =
   | nothing_to_undo
   | damaged(Text)
   | changed_by_hand(List<Difference>)
-  | left_in_copy
+  | left_in_copy(path: Text)
 
 pub fn Trouble.message(self) -> Text {
   match self {
@@ -45,8 +45,8 @@ pub fn Trouble.message(self) -> Text {
       list = differences.map(each => "{room_path(each.place)} is {each.kind.name}").join(", ")
       "the rooms were changed by hand, so put them back to play on: {list}"
     }
-    :left_in_copy =>
-      "something of yours was in an undone copy, so move it out of the game's {undone_path}"
+    :left_in_copy(path) =>
+      "something of yours was in an undone copy, so move it out of the game's {path}"
   }
 }
 
@@ -129,7 +129,7 @@ pub fn read_snapshot(path: Path) -> Snapshot {
           game.tree,
           game.here + [room],
         ) {
-      fail Trouble.left_in_copy
+      fail Trouble.left_in_copy(undone_path)
     }
 
     game = recovered
@@ -142,6 +142,7 @@ pub fn read_snapshot(path: Path) -> Snapshot {
 // Returns the saved game, and any move that a crash left unsettled.
 fn load(take folder: io.Folder, take lock: io.Lock) -> (Session, Move?) {
   if not folder.exists(rooms_path) or not folder.exists(saved_path) { fail Trouble.no_game }
+  check_kept_copies(folder)
 
   contents = folder.read(saved_path)
   saved = json.decode_saved<Saved>(contents) catch e { fail Trouble.damaged("{e}") }
@@ -186,8 +187,7 @@ fn Session.recover(edit self, unsettled: Move) {
 
 // sync_tree would open the hidden files too, and fail on one that only another user may read.
 fn Session.sync_folders(self) {
-  rooms = @real_tree.things.keys().filter(place => @real_tree.is_room(place))
-  @folder.sync_all(rooms.map(room => room_path(room)) + [rooms_path, hidden_path, own_folder, ""])
+  @folder.sync_all(folders.room_paths(rooms_path, @real_tree) + [hidden_path, own_folder, ""])
 }
 
 pub fn Session.play(edit self, move: Move) {
@@ -293,10 +293,13 @@ fn Session.remove_copy_of(self, original: [Text]) {
   folders.remove_room(@folder, undone_path, @game.tree, original)
   if not @folder.exists(undone_path) { return }
   if not folders.can_remove_room(@folder, undone_path, @game.tree, original) {
-    fail Trouble.left_in_copy
+    fail Trouble.left_in_copy(undone_path)
   }
 
+  // A door that a power cut brought back would pass for something of the player's.
+  @folder.sync_all(folders.room_paths(undone_path, folders.read_tree(@folder, undone_path)))
   @keep_hidden_files()
+  check_kept_copies(@folder)
 }
 
 // A hidden file mustn't hold up an undo, but it may be a diary or an editor's unsaved work. One
@@ -309,6 +312,18 @@ fn Session.keep_hidden_files(self) {
   var number = 1
   while @folder.exists("{hidden_path}/{number}") { number += 1 }
   @folder.rename_new(undone_path, "{hidden_path}/{number}")
+}
+
+// A shell or an editor that was left in a copy goes on saving there after it's been put away.
+fn check_kept_copies(folder: io.Folder) {
+  if folder.stat(hidden_path)?.kind != :folder { return }
+
+  for number in folder.list_names(hidden_path).filter_map(name => name.to_int()).sorted() {
+    path = "{hidden_path}/{number}"
+    if not folders.files_below(folder, path).all(folders.is_hidden_file) {
+      fail Trouble.left_in_copy(path)
+    }
+  }
 }
 
 // Makes this the saved game, provided that the real folders are exactly its tree.

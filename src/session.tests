@@ -47,9 +47,9 @@ fn restart_after<E>(meddle: fn() fails E) {
 
 test "a file that's saved in a copy once a restart has begun is kept" {
   shell = shell_in_a_copy()
-  expect restart_after(() => shell.save("diary", "mine")) fails :left_in_copy
-  expect open("g") fails :left_in_copy
-  expect read_snapshot("g") fails :left_in_copy
+  expect restart_after(() => shell.save("diary", "mine")) fails :left_in_copy(".maze/undone")
+  expect open("g") fails :left_in_copy(".maze/undone")
+  expect read_snapshot("g") fails :left_in_copy(".maze/undone")
   expect shell.read("diary") == "mine".bytes
 
   io.rename("g/.maze/undone/diary", "diary")
@@ -98,8 +98,8 @@ test "wherever an undo stops, what's then left in the copy is kept" {
   // It may be too late, if the undo has removed the room that it was meant for.
   belonging.leave_in(shell) catch io.Error { reason: :missing, .. } { return }
   left = shell.stat(belonging.path)
-  expect read_snapshot("g") fails :changed_by_hand(_) | :left_in_copy
-  expect open_and_restart() fails :changed_by_hand(_) | :left_in_copy
+  expect read_snapshot("g") fails :changed_by_hand(_) | :left_in_copy(".maze/undone")
+  expect open_and_restart() fails :changed_by_hand(_) | :left_in_copy(".maze/undone")
   expect left is not none and shell.stat(belonging.path) == left
 
   if io.exists("g/.maze/undone") {
@@ -134,14 +134,27 @@ test "a hidden file doesn't let another file in an undone copy go unnoticed" {
   belonging = each(Belonging.all)
   shell = shell_in_a_copy()
   shell.save(".directory", "")
-  expect restart_after(() => belonging.leave_in(shell)) fails :left_in_copy
-  expect open("g") fails :left_in_copy
-  expect read_snapshot("g") fails :left_in_copy
+  expect restart_after(() => belonging.leave_in(shell)) fails :left_in_copy(".maze/undone")
+  expect open("g") fails :left_in_copy(".maze/undone")
+  expect read_snapshot("g") fails :left_in_copy(".maze/undone")
 
   shell.remove(belonging.path)
   expect read_snapshot("g").game.moves.is_empty()
   expect open("g").game.moves.is_empty()
   expect io.list_names("g/.maze/hidden/1") == [".directory"]
+}
+
+test "a power cut brings no door or treasure back into a kept copy, to pass for mine" {
+  shell_in_a_copy().save("box/.diary", "mine")
+  open("g").undo()
+  Disk.restart(each(0..20))
+  expect open("g").game.moves.is_empty()
+}
+
+test "what's beside the kept copies doesn't stop play" {
+  _ = build("g", parse_drawing(wardrobe()))
+  Fs.files[each("g/.maze/hidden", "g/.maze/hidden/.directory", "g/.maze/hidden/3")] = []
+  expect open("g") succeeds
 }
 
 type Kind = file | folder | link | pipe
@@ -165,8 +178,8 @@ test "a game opens only if its kept copies hold nothing but folders and hidden f
   }
 
   if kind is :link | :pipe or (kind is :file and name != ".mine") {
-    expect open("g") fails Trouble(_)
-    expect read_snapshot("g") fails Trouble(_)
+    expect open("g") fails Trouble.left_in_copy(".maze/hidden/{room.cut('/').0}")
+    expect read_snapshot("g") fails Trouble.left_in_copy(".maze/hidden/{room.cut('/').0}")
     kept.rename(path, "fetched", durable: false)
   }
 
