@@ -773,3 +773,40 @@ fn find_copy(game: Str) -> Text {
     folder => read_file("{game}/{folder}/.directory") is not none
   ) else panic("a hidden file is never removed")
 }
+
+const tiny_drawing = `"drawing":"moves 1\nroom hall\n  start\n  room vault\n    treasure\n"`
+
+test "build spares a won game whose rooms have gone, and an undone copy's files" with scenarios {
+  (moves, has_kept_file) = each((`[{"walk":"vault"}]`, false), ("[]", true))
+  saved = "\{{tiny_drawing},\"moves\":{moves}}"
+  with_drawing(() => {
+    write_file("attic.maze", attic_with_tin)
+    write_file("game/.maze/game.json", saved)
+    if has_kept_file { write_file("game/.maze/hidden/1/.diary", "day 1\n") }
+    expect run_command("build attic.maze game")
+      == refusal("a maze needs a new or empty folder to be built in")
+    expect read_file("game/.maze/game.json") == saved
+  })
+}
+
+test "what a cut-short build leaves is built over" with scenarios {
+  with_drawing(() => {
+    write_file("attic.maze", attic_with_tin)
+    write_file("game/.maze/game.json", "\{{tiny_drawing},\"moves\":[]}")
+    write_file("game/.maze/scratch/hall/vault/treasure.txt", "")
+    expect output_of("build attic.maze game") == """
+      The Attic
+      /
+      ├─ house/
+      │  └─ attic/  ◀ you are here
+      │     ├─ ladder (up 2, into yard) → /yard
+      │     └─ trunk/
+      │        └─ tin/
+      └─ yard/
+         └─ shed/
+            └─ ★ the treasure
+      3 moves left.
+
+      """
+  })
+}
