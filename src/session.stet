@@ -65,6 +65,14 @@ pub fn build(path: Path, drawing: Drawing) -> Session {
   claim if succeeds { identical(result.game, drawing.opening) }
   claim if succeeds { identical(result.drawing, drawing) }
 
+  // No file is saved unless there was no saved game, or it was read and had no move at all.
+  claim before io.Folder.save(_, _, _) {
+    io.Folder.exists(_, saved_path) returned false
+      or any json.decode_saved<Saved>(_) returned saved {
+        saved.moves.is_empty() and saved.unsettled is none
+      }
+  }
+
   folder = io.Folder.open_or_create(path)
   lock = folder.lock()
 

@@ -61,6 +61,24 @@ test "a folder that still holds an undone copy isn't empty" {
   expect build("g", parse_drawing(wardrobe())) fails :folder_in_use
 }
 
+test "build changes nothing where a saved game may have a move, or can't be read" {
+  drawing = wardrobe()
+  (path, contents) = each(
+    (saved_path, json.encode(Saved { drawing, moves: [:walk("window")] })),
+    (saved_path, json.encode(Saved { drawing, unsettled: :carry("wardrobe", "window") })),
+    (saved_path, json.encode(Saved { drawing: "moves many" })),
+    (saved_path, "["),
+    (saved_path, ""),
+    (".maze/game.json/diary", "mine"),
+    (".maze/hidden/2/box/.diary", "mine"),
+    (".maze", "mine"),
+  )
+  Fs.files["g/{path}"] = copy contents.bytes
+  before = Fs.files
+  expect build("g", parse_drawing(drawing)) fails :folder_in_use
+  expect Fs.files == before and io.list_names("g") == [".maze"]
+}
+
 table Belonging         | path: Str {
   file                  | "diary"
   file_further_in       | "box/diary"
