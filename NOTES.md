@@ -24,6 +24,7 @@ None.
 14. Any change by hand is noticed, except to a hidden file: an ordinary file whose name begins with
     a dot.
 15. Nothing of mine but a hidden file is put away without my being told.
+16. `build` never replaces a game that has moves.
 
 ## Other rules
 - The player carries a room that's directly inside their own, one step a move, as

@@ -26,6 +26,10 @@ The Wandering Wardrobe
 3 moves left.
 ```
 
+`build` needs a new or empty folder. What a cut-short build leaves, which never has moves, may be
+built over. Even with its rooms gone, a game's folder is still in use if its saved game has moves or
+can't be read, or if it has kept files from an undone copy.
+
 ## Playing
 `./maze play game` gives you a prompt. Reach the treasure before your moves run out.
 
@@ -146,6 +150,7 @@ Proved:
   player's room and the moves left. A `restart` that succeeds gives back the game as it was drawn.
 - Moving an undone copy's hidden files to .maze/hidden removes and replaces no file. That the rest
   of the undo spares them is only tested.
+- **`build`** saves a game only if it found none there, or read one that has no moves.
 - **`solve` and `hint`** only read files, though `hint` also takes the game's lock. If the search
   gives up they're refused for that, and never give a win, a hint or "can't be won".
 

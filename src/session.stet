@@ -75,10 +75,7 @@ pub fn build(path: Path, drawing: Drawing) -> Session {
 
   folder = io.Folder.open_or_create(path)
   lock = folder.lock()
-
-  // A build that was cut short leaves only the game's own folder.
-  if folder.list_names().any(name => name != own_folder) { fail Trouble.folder_in_use }
-  if folder.exists(undone_path) { fail Trouble.folder_in_use }
+  if is_in_use(folder) { fail Trouble.folder_in_use }
 
   folder.make_folders(own_folder)
   folder.remove_tree(scratch_path)
@@ -87,6 +84,19 @@ pub fn build(path: Path, drawing: Drawing) -> Session {
   folder.rename_new(scratch_path, rooms_path)
   real_tree = folders.read_tree(folder, rooms_path)
   Session { folder, lock, drawing, game: drawing.opening, real_tree }
+}
+
+// A build that was cut short leaves only the game's own folder, with no sign of play in it.
+fn is_in_use(folder: io.Folder) -> Bool {
+  if folder.list().any(entry => entry.name != own_folder or entry.stat.kind is not :folder)
+      or folder.exists(undone_path)
+      or not folders.files_below(folder, hidden_path).is_empty() {
+    return true
+  }
+
+  if not folder.exists(saved_path) { return false }
+  (saved, _) = read_saved(folder) catch _ { return true }
+  not saved.moves.is_empty() or saved.unsettled is not none
 }
 
 pub fn open(path: Path) -> Session {
@@ -152,12 +162,17 @@ fn load(take folder: io.Folder, take lock: io.Lock) -> (Session, Move?) {
   if not folder.exists(rooms_path) or not folder.exists(saved_path) { fail Trouble.no_game }
   check_kept_copies(folder)
 
-  contents = folder.read(saved_path)
-  saved = json.decode_saved<Saved>(contents) catch e { fail Trouble.damaged("{e}") }
-  drawing = parse_drawing(saved.drawing) catch e { fail Trouble.damaged(e.message()) }
+  (saved, drawing) = read_saved(folder)
   game = replay_saved(drawing.opening, saved.moves)
   real_tree = folders.read_tree(folder, rooms_path)
   (Session { folder, lock, drawing, game, real_tree }, saved.unsettled)
+}
+
+fn read_saved(folder: io.Folder) -> (Saved, Drawing) {
+  contents = folder.read(saved_path)
+  saved = json.decode_saved<Saved>(contents) catch e { fail Trouble.damaged("{e}") }
+  drawing = parse_drawing(saved.drawing) catch e { fail Trouble.damaged(e.message()) }
+  (saved, drawing)
 }
 
 fn replay_saved(opening: Game, moves: [Move]) -> Game {
