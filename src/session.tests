@@ -32,6 +32,18 @@ test "a file that's left in a room after a crash is kept, and the move is settle
   expect recovered.game.moves == if has_moved { [move] } else { [] }
 }
 
+test "a carry counts at once, though a file that was saved meanwhile stops play" {
+  notes = Difference { place: ["notes.txt"], kind: :extra }
+  {
+    var opened = build("g", parse_drawing(wardrobe()))
+    Fs.files["g/rooms/notes.txt"] = []
+    expect opened.play(:carry("wardrobe", "window")) fails _
+  }
+
+  expect open("g").game.here == ["castle", "tower"]
+  expect open("g").check_untouched() fails Trouble.changed_by_hand([notes])
+}
+
 // A shell stays in its room wherever that's moved to, as an open folder does.
 fn shell_in_a_copy() -> io.Folder {
   furnished = wardrobe().replace("room wardrobe", "room wardrobe\n      room box\n        treasure")
