@@ -753,14 +753,24 @@ test "whenever a story is saved in a copy that's being undone, I'm told where it
       _ = output_of("build w.maze {game}")
       _ = output_of("copy {game} wardrobe window")
       write_file("{game}/rooms/castle/tower/wardrobe/.directory", "")
-      _ = run_meddled("undo {game}", operation, () => {
-        write_file("{game}/{find_copy(game)}/story.txt", "mine")
+      outcome = run_meddled("undo {game}", operation, () => {
+        write_file("{game}/{find_copy(game)}/story.txt", "saved in {find_copy(game)}")
       }) else break
 
       folder = find_copy(game)
       seen.add(folder)
-      expect read_file("{game}/{folder}/story.txt") == "mine"
-      expect run_command("look {game}").stderr.contains(folder)
+      story = read_file("{game}/{folder}/story.txt") else panic("the story is kept")
+      look = run_command("look {game}")
+      expect look.stderr.contains(folder)
+
+      scenarios.remove_file("{game}/{folder}/story.txt")
+      if output_of("look {game}").ends_with("2 moves left.\n") {
+        expect outcome == look
+      } else if outcome.exit_code == 0 {
+        expect story == "saved in .maze/hidden/1"
+      } else {
+        expect outcome == refusal("that was done, but {left_in(folder.trim_prefix(".maze/"))}")
+      }
     }
 
     expect seen.size == 3
@@ -772,6 +782,50 @@ fn find_copy(game: Str) -> Text {
   ["rooms/castle/tower/wardrobe", ".maze/undone", ".maze/hidden/1"].first_where(
     folder => read_file("{game}/{folder}/.directory") is not none
   ) else panic("a hidden file is never removed")
+}
+
+test "whenever a file is saved during a command, it changes nothing or says what was done"
+    with scenarios {
+  set_time_limit(120s)
+  (earlier, verb, names) = each(
+    ("", "carry", "wardrobe window"),
+    ("", "copy", "wardrobe window"),
+    ("carry wardrobe window", "undo", ""),
+    ("copy wardrobe window", "undo", ""),
+    ("carry wardrobe window\nwalk slide", "restart", ""),
+    ("walk window\nwalk slide\ncarry wardrobe window", "restart", ""),
+  )
+  message = "the rooms were changed by hand, so put them back to play on: rooms/notes.txt is extra"
+  with_drawing(() => {
+    var operation = 0, seen = Set<Text>()
+    loop {
+      operation += 1
+      game = "g{operation}"
+      _ = output_of("build w.maze {game}")
+      _ = run_command("play {game}", input: earlier)
+      before = read_file("{game}/.maze/game.json")
+      outcome = run_meddled("{verb} {game} {names}", operation, () => {
+        write_file("{game}/rooms/notes.txt", "mine")
+      }) else break
+
+      seen.add(outcome.stderr)
+      expect output_of("map {game}").ends_with("Careful: {message}\n")
+      scenarios.remove_file("{game}/rooms/notes.txt")
+      room = output_of("look {game}")
+      expect outcome
+        == if read_file("{game}/.maze/game.json") == before {
+          refusal(message)
+        } else if outcome.exit_code == 0 {
+          CommandResult { stdout: room }
+        } else if verb == "restart" and not room.ends_with("3 moves left.\n") {
+          refusal("some moves were undone, but {message}")
+        } else {
+          refusal("that was done, but {message}")
+        }
+    }
+
+    expect seen.size == 3
+  })
 }
 
 const tiny_drawing = `"drawing":"moves 1\nroom hall\n  start\n  room vault\n    treasure\n"`
