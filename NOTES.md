@@ -25,6 +25,7 @@ None.
     a dot.
 15. Nothing of mine but a hidden file is put away without my being told.
 16. `build` never replaces a game that has moves.
+17. A command that's refused changes nothing, unless it says what was done or the disk failed.
 
 ## Other rules
 - The player carries a room that's directly inside their own, one step a move, as
@@ -53,7 +54,10 @@ None.
   number in .maze/hidden, which the program never empties. What's put beside those numbered folders
   isn't looked at.
 - A move or an undo that fails because of the disk may still have been made, whole. `look` tells.
-- `restart` undoes one move at a time, so one that's interrupted leaves some moves made.
+- `restart` undoes one move at a time, so one that's interrupted leaves some moves made. If it
+  only meets trouble once the last move is undone, it says "that was done, but".
+- A file error that comes once a room has moved, or partway through a restart, begins with what was
+  done too. Like any file error, it ends the prompt.
 - `build` needs a new or empty folder, without even a hidden file. `share` never replaces a file.
 - `record` refuses moves that don't win the drawing as it's now written.
 - `record` indents each move with two spaces, or with one tab if the drawing has tabs. It saves with

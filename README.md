@@ -70,6 +70,10 @@ files and folders, every command on that game is refused, and says which one to 
 Anything else is a change by hand, and has to be put back before you play on: a file with any other
 name, and a folder or a link, even one whose name begins with a dot.
 
+If such a change is only noticed once a move or an undo has been made, that counts, and the message
+begins with "that was done, but". A restart that's stopped partway begins with "some moves were
+undone, but". Both exit with 1.
+
 ## Drawing a maze
 Indent a line to put it inside a room, with spaces or with tabs but not both. A maze needs `moves`,
 a `start` and a `treasure`.
@@ -156,8 +160,8 @@ Proved:
 
 Checked on every call, and it's proved that these checks can't be skipped:
 - Before a move or an undo, and after it, the tree that was last read from the folders has to be
-  exactly the game's. The second check comes once the room has moved. So if you change the folders
-  while a command runs, it may be refused and yet count. Put your change back, and `look` tells.
+  exactly the game's. The second check comes once the room has moved, so the move counts even if
+  that fails.
 - Before `record` saves its text, it reads it back. That has to give the same title, rooms, doors,
   treasures, start and allowance, with the game's moves as the solution, and they have to win it.
 - Before `share` saves its text, it reads it back. That has to give the same maze and solution as
@@ -173,6 +177,8 @@ Only tested:
   restart, play on, record and share. Their undos are compared down to the inode numbers.
 - That a legal move, an undo, `record` and `share` go through on disk, and that the next command
   finds the game as the last one left it.
+- That a command during which you save a file either changes nothing or says what was done. A file
+  is saved before each of its file operations in turn.
 - That a crash, a power cut, a full disk or a second command never leaves half a move.
 - That undo doesn't remove a file, folder or link of yours, even one that you put in a copy while
   it's being undone, or after a crash. Such a thing is kept in the game's .maze/undone, and you're

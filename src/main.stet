@@ -106,6 +106,7 @@ fn main() -> u8 {
       drawing.BadDrawing(bad) => bad.message()
       game.Refusal(refusal) => refusal.message()
       solutions.Unsolved(unsolved) => unsolved.message()
+      session.Setback(setback) => setback.message()
       session.Trouble(trouble) => trouble.message()
     }
 

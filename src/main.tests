@@ -736,9 +736,14 @@ test "every command on a game is refused while a kept copy holds something of mi
 }
 
 // Runs a command, and meddles just before its nth file operation. It's none if there are fewer.
-fn run_meddled(command: Str, operation: Int, meddle: concurrent fn()) -> CommandResult? {
+fn run_meddled(
+  command: Str,
+  operation: Int,
+  input: [u8] = [],
+  meddle: concurrent fn(),
+) -> CommandResult? {
   (outcome, meddled) =
-    sim.pause_at_file_operation(operation, 1m, () => run_command(command), _ => meddle())
+    sim.pause_at_file_operation(operation, 1m, () => run_command(command, input), _ => meddle())
   if meddled is none { none } else { outcome }
 }
 
@@ -825,6 +830,26 @@ test "whenever a file is saved during a command, it changes nothing or says what
     }
 
     expect seen.size == 3
+  })
+}
+
+test "the prompt says that a move was done, and goes on" with scenarios {
+  with_drawing(() => {
+    var operation = 0
+    loop {
+      operation += 1
+      game = "g{operation}"
+      _ = output_of("build w.maze {game}")
+      outcome = run_meddled("play {game}", operation, input: "carry wardrobe window\nmap\n", () => {
+        write_file("{game}/rooms/notes.txt", "mine")
+      }) else panic("some operation comes during the carry")
+
+      expect outcome.exit_code == 0
+      if outcome.stdout.contains("Sorry, that was done, but the rooms were changed by hand") {
+        expect outcome.stdout.contains("tower/  ◀ you are here")
+        break
+      }
+    }
   })
 }
 

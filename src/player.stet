@@ -5,7 +5,7 @@ import system
 import ./advice { NoAdvice }
 import ./game { Move, Refusal }
 import ./phrases { BadPhrase, parse_move }
-import ./session { Session, Trouble }
+import ./session { Session, Setback, Trouble }
 import ./views
 
 pub type Action = map | look | move(Move) | undo | restart
@@ -97,6 +97,7 @@ fn try_reply(folder: Path, reply: Str) {
       BadPhrase(phrase) => "{phrase.message}"
       NoAdvice(no_advice) => no_advice.message()
       Refusal(refusal) => refusal.message()
+      Setback(setback) => if setback.cause is :disk(_) { fail setback } else { setback.message() }
       Trouble(trouble) => trouble.message()
       io.Error(error) => fail error
     }

@@ -23,6 +23,7 @@ data Saved {
   drawing: Text,
   moves: List<Move> = [],
   unsettled: Move? = none,  // one more move, while its folders are being changed
+  is_undone: Bool = false,  // that move is surely undone, but its copy couldn't be cleared away
 }
 
 Saved is Json { is_saved = true }
@@ -48,6 +49,24 @@ pub fn Trouble.message(self) -> Text {
     :left_in_copy(path) =>
       "something of yours was in an undone copy, so move it out of the game's {path}"
   }
+}
+
+// What went wrong once a command had already changed the game.
+pub data Setback { progress: Progress, cause: Cause }
+pub type Cause = trouble(Trouble) | disk(io.Error)
+
+pub table Progress | words: Str {
+  done             | "that was done"
+  partly_undone    | "some moves were undone"
+}
+
+pub fn Setback.message(self) -> Text {
+  reason = match @cause {
+    :trouble(trouble) => trouble.message()
+    :disk(error) => "{error}"
+  }
+
+  "{@progress.words}, but {reason}"
 }
 
 // An open game. Other commands on the same game wait until it's dropped.
@@ -116,8 +135,8 @@ pub fn open(path: Path) -> Session {
   }
 
   lock = folder.lock()
-  var (session, unsettled) = load(folder, lock)
-  if unsettled is some(move) { session.recover(move) }
+  var (session, saved) = load(folder, lock)
+  if saved.unsettled is some(move) { session.recover(move, saved.is_undone) }
   session
 }
 
@@ -137,9 +156,9 @@ pub fn read_snapshot(path: Path) -> Snapshot {
   }
 
   lock = folder.lock(shared: true)
-  (session, unsettled) = load(folder, lock)
+  (session, saved) = load(folder, lock)
   var game = session.game
-  if unsettled is some(move) and session.recovered(move) is some(recovered) {
+  if saved.unsettled is some(move) and session.recovered(move, saved.is_undone) is some(recovered) {
     if move is :carry_copy(room, _)
         and not folders.can_remove_room(
           session.folder,
@@ -157,15 +176,15 @@ pub fn read_snapshot(path: Path) -> Snapshot {
   Snapshot { opening: session.drawing.opening, game }
 }
 
-// Returns the saved game, and any move that a crash left unsettled.
-fn load(take folder: io.Folder, take lock: io.Lock) -> (Session, Move?) {
+// Returns the game without any unsettled move, and all that was saved.
+fn load(take folder: io.Folder, take lock: io.Lock) -> (Session, Saved) {
   if not folder.exists(rooms_path) or not folder.exists(saved_path) { fail Trouble.no_game }
   check_kept_copies(folder)
 
   (saved, drawing) = read_saved(folder)
   game = replay_saved(drawing.opening, saved.moves)
   real_tree = folders.read_tree(folder, rooms_path)
-  (Session { folder, lock, drawing, game, real_tree }, saved.unsettled)
+  (Session { folder, lock, drawing, game, real_tree }, saved)
 }
 
 fn read_saved(folder: io.Folder) -> (Saved, Drawing) {
@@ -190,17 +209,19 @@ fn replay_saved(opening: Game, moves: [Move]) -> Game {
 
 // After a crash, the real folders say whether the unsettled move counts. If they match neither
 // side, it stays unsettled until someone has put them back.
-fn Session.recovered(self, unsettled: Move) -> Game? {
+fn Session.recovered(self, unsettled: Move, is_undone: Bool) -> Game? {
+  if is_undone { return @game }
+
   after = replay_saved(@game, [unsettled])
   if @real_tree == after.tree { after } else if @real_tree == @game.tree { @game } else { none }
 }
 
-fn Session.recover(edit self, unsettled: Move) {
+fn Session.recover(edit self, unsettled: Move, is_undone: Bool) {
   claim identical(@drawing, old @drawing)
   claim @game.moves == old @game.moves
     or (@game.moves == old @game.moves + [unsettled] and @real_tree == @game.tree)
 
-  game = @recovered(unsettled) else return
+  game = @recovered(unsettled, is_undone) else return
 
   // The run that was cut short may not have synced its rename.
   @sync_folders()
@@ -215,13 +236,19 @@ fn Session.sync_folders(self) {
 
 pub fn Session.play(edit self, move: Move) {
   claim if succeeds { @real_tree == @game.tree and is_saved(@game) }
-  claim if succeeds { @game.moves == old @game.moves + [move] }
+  claim if succeeds or fails Setback(_) { @game.moves == old @game.moves + [move] }
   claim if succeeds { identical((old @game).after(move), some(@game)) }
+  claim if fails and not fails Setback(_) { identical(@game, old @game) }
   claim @game.allowance == old @game.allowance
   claim identical(@drawing, old @drawing)
 
   // A move that's refused touches no file.
-  claim never uses files except [Session.save, Session.change_folders, Session.settle]
+  claim never uses files except [
+    Session.save,
+    Session.change_folders,
+    Session.finish,
+    Session.settle,
+  ]
   claim if old @real_tree != old @game.tree or not is_legal(old @game, move) {
     fails and wrote_nothing()
   }
@@ -232,29 +259,33 @@ pub fn Session.play(edit self, move: Move) {
 
   var after = @game
   change = after.play(move)
-  if change is not :nothing {
-    @save(@game.moves, unsettled: move)
-    @change_folders(change)
-  }
+  if change is :nothing { return @settle(after) }
 
-  @settle(after)
+  @save(@game.moves, unsettled: move)
+  @change_folders(change)
+  @finish(after, undone: none)
 }
 
 // The last move becomes unsettled again, and then its change is reversed.
 pub fn Session.undo(edit self) {
   claim if succeeds { @real_tree == @game.tree and is_saved(@game) }
   claim identical(@drawing, old @drawing)
-  claim if fails { identical(@game, old @game) }
+  claim if fails and not fails Setback(_) { identical(@game, old @game) }
 
   // The tree, the player's room and the moves left are as they were before the last move. By
   // Session's own claim, that game too was what these earlier moves lead to.
-  claim if succeeds {
+  claim if succeeds or fails Setback(_) {
     made = old @game.moves
     made.size > 0 and identical(replayed(@drawing.opening, made[..made.size - 1]), some(@game))
   }
 
   // If the player has left anything in a room, no file is touched.
-  claim never uses files except [Session.save, Session.change_folders, Session.settle]
+  claim never uses files except [
+    Session.save,
+    Session.change_folders,
+    Session.finish,
+    Session.settle,
+  ]
   claim if old @real_tree != old @game.tree { fails and wrote_nothing() }
 
   @check_untouched()
@@ -264,12 +295,11 @@ pub fn Session.undo(edit self) {
   before = replay_saved(@drawing.opening, moves)
   var after = copy before
   change = after.play(last) catch _ { panic("the last move was legal when the game was opened") }
-  if change is not :nothing {
-    @save(moves, unsettled: last)
-    @change_folders(change.reversed())
-  }
+  if change is :nothing { return @settle(before) }
 
-  @settle(before)
+  @save(moves, unsettled: last)
+  @change_folders(change.reversed())
+  @finish(before, undone: last)
 }
 
 pub fn Session.restart(edit self) {
@@ -278,7 +308,20 @@ pub fn Session.restart(edit self) {
   }
 
   @check_untouched()
-  while not @game.moves.is_empty() { @undo() }
+  made = @game.moves.size
+  while not @game.moves.is_empty() {
+    @undo() catch failure {
+      if not (0 < @game.moves.size < made) { fail failure }
+
+      cause: Cause = match failure {
+        Setback(setback) => setback.cause
+        Trouble(trouble) => :trouble(trouble)
+        io.Error(error) => :disk(error)
+      }
+
+      fail Setback { progress: :partly_undone, cause }
+    }
+  }
 }
 
 pub fn Session.check_untouched(self) { check_same(@game.tree, @real_tree) }
@@ -290,7 +333,7 @@ fn check_same(expected: Tree, real: Tree) {
 }
 
 // Each change reaches the maze by a single rename, so a crash leaves all of it or none.
-fn Session.change_folders(edit self, change: Change) {
+fn Session.change_folders(self, change: Change) {
   match change {
     :nothing => {}
     :relocate(from, to) => @folder.rename_new(room_path(from), room_path(to))
@@ -298,13 +341,38 @@ fn Session.change_folders(edit self, change: Change) {
       folders.write_room(@folder, scratch_path, @game.tree, from)
       @folder.rename_new(scratch_path, room_path(to))
     }
-    :discard(duplicate, original) => {
-      @folder.rename_new(room_path(duplicate), undone_path)
-      @remove_copy_of(original)
-    }
+    :discard(duplicate, _) => @folder.rename_new(room_path(duplicate), undone_path)
   }
+}
 
+// Once its room has moved, a move or an undo counts, whatever else is found to have changed.
+fn Session.finish(edit self, take game: Game, undone: Move?) {
+  proved require identical(replayed(@drawing.opening, game.moves), some(game))
+
+  @game = game
+  {
+    if undone is some(:carry_copy(room, _)) {
+      @remove_copy_of(game.here + [room]) catch failure {
+        @save(game.moves, unsettled: undone, is_undone: true)
+        fail failure
+      }
+    }
+
+    @settle(game)
+    @check_again()
+  } catch failure {
+    cause: Cause = match failure {
+      Trouble(trouble) => :trouble(trouble)
+      io.Error(error) => :disk(error)
+    }
+
+    fail Setback { progress: :done, cause }
+  }
+}
+
+fn Session.check_again(edit self) {
   @real_tree = folders.read_tree(@folder, rooms_path)
+  @check_untouched()
 }
 
 // A shell or an editor may have saved something in the copy since the rooms were read. If so, the
@@ -349,22 +417,25 @@ fn check_kept_copies(folder: io.Folder) {
   }
 }
 
-// Makes this the saved game, provided that the real folders are exactly its tree.
+// Makes this the saved game, so that the folders no longer decide whether a move counts.
 fn Session.settle(edit self, take game: Game) {
   proved require identical(replayed(@drawing.opening, game.moves), some(game))
 
-  check_same(game.tree, @real_tree)
   @folder.remove_tree(scratch_path)
   @save(game.moves, unsettled: none)
   @game = game
 }
 
-fn Session.save(self, moves: List<Move>, unsettled: Move?) {
-  @folder.save(saved_path, json.encode(Saved { drawing: @drawing.text, moves, unsettled }))
+fn Session.save(self, moves: List<Move>, unsettled: Move?, is_undone: Bool = false) {
+  saved = Saved { drawing: @drawing.text, moves, unsettled, is_undone }
+  @folder.save(saved_path, json.encode(saved))
 }
 
 spec fn wrote_nothing() -> Bool {
-  Session.save never called and Session.change_folders never called and Session.settle never called
+  Session.save never called
+    and Session.change_folders never called
+    and Session.finish never called
+    and Session.settle never called
 }
 
 // The next command will start from this game.

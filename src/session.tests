@@ -37,7 +37,10 @@ test "a carry counts at once, though a file that was saved meanwhile stops play"
   {
     var opened = build("g", parse_drawing(wardrobe()))
     Fs.files["g/rooms/notes.txt"] = []
-    expect opened.play(:carry("wardrobe", "window")) fails _
+    expect opened.play(:carry("wardrobe", "window")) fails Setback {
+      progress: :done,
+      cause: :trouble(:changed_by_hand([notes])),
+    }
   }
 
   expect open("g").game.here == ["castle", "tower"]
@@ -59,13 +62,39 @@ fn restart_after<E>(meddle: fn() fails E) {
 
 test "a file that's saved in a copy once a restart has begun is kept" {
   shell = shell_in_a_copy()
-  expect restart_after(() => shell.save("diary", "mine")) fails :left_in_copy(".maze/undone")
+  expect restart_after(() => shell.save("diary", "mine")) fails Setback {
+    progress: :done,
+    cause: :trouble(:left_in_copy(".maze/undone")),
+  }
+
   expect open("g") fails :left_in_copy(".maze/undone")
   expect read_snapshot("g") fails :left_in_copy(".maze/undone")
   expect shell.read("diary") == "mine".bytes
 
   io.rename("g/.maze/undone/diary", "diary")
   expect open("g").game.moves.is_empty()
+}
+
+test "an undo that says it was done stays done, even if the copy is made again by hand" {
+  shell = shell_in_a_copy()
+  copied = copy open("g").game
+  expect restart_after(() => shell.save("diary", "mine")) fails Setback { progress: :done, .. }
+
+  io.rename("g/.maze/undone", "fetched")
+  room = copied.here + ["wardrobe"]
+  folders.write_room(io.Folder.open_to_edit("g"), room_path(room), copied.tree, room)
+  expect read_snapshot("g") fails :changed_by_hand(_)
+  expect open("g").check_untouched() fails :changed_by_hand(_)
+  expect open("g").game.moves.is_empty()
+}
+
+test "a restart that the disk stops partway says that some moves were undone" {
+  var opened = build("g", parse_drawing(wardrobe()))
+  opened.play(:walk("window"))
+  before = Fs.changes_tried
+  opened.play(:walk("slide"))
+  Fs.failing_changes = [Fs.changes_tried - before]  // Undoing a walk takes as many as making one.
+  expect opened.restart() fails Setback { progress: :partly_undone, cause: :disk(_) }
 }
 
 test "a folder that still holds an undone copy isn't empty" {
@@ -121,7 +150,7 @@ test "wherever an undo stops, what's then left in the copy is kept" {
   changes = each(0..=30)
   shell = shell_in_a_copy()
   Fs.failing_changes = [changes]
-  open("g").undo() catch io.Error(_) {}
+  open("g").undo() catch io.Error(_) | Setback { cause: :disk(_), .. } {}
   if changes == 30 { expect not Fs.failing_changes.is_empty() }  // So every change has had a turn.
   Fs.failing_changes = []
 
@@ -144,7 +173,7 @@ test "wherever an undo stops, hidden files from before and after are kept, and p
   shell = shell_in_a_copy()
   shell.save("box/.diary", "before")
   Fs.failing_changes = [changes]
-  open("g").undo() catch io.Error(_) {}
+  open("g").undo() catch io.Error(_) | Setback { cause: :disk(_), .. } {}
   if changes == 40 { expect not Fs.failing_changes.is_empty() }  // So every change has had a turn.
   Fs.failing_changes = []
 
@@ -164,7 +193,11 @@ test "a hidden file doesn't let another file in an undone copy go unnoticed" {
   belonging = each(Belonging.all)
   shell = shell_in_a_copy()
   shell.save(".directory", "")
-  expect restart_after(() => belonging.leave_in(shell)) fails :left_in_copy(".maze/undone")
+  expect restart_after(() => belonging.leave_in(shell)) fails Setback {
+    progress: :done,
+    cause: :trouble(:left_in_copy(".maze/undone")),
+  }
+
   expect open("g") fails :left_in_copy(".maze/undone")
   expect read_snapshot("g") fails :left_in_copy(".maze/undone")
 
@@ -253,7 +286,7 @@ test "wherever a move or an undo stops, a snapshot changes nothing, and is the g
   {
     open("g").play(move)
     open("g").undo()
-  } catch io.Error(_) {}
+  } catch io.Error(_) | Setback { cause: :disk(_), .. } {}
 
   if changes == 60 { expect not Fs.failing_changes.is_empty() }  // So every change has had a turn.
 
