@@ -297,6 +297,38 @@ test "wherever a move or an undo stops, a snapshot changes nothing, and is the g
   expect snapshot.game == open("g").game
 }
 
+type Obstacle = tower_read_only | tower_removed | place_taken
+
+fn Obstacle.put_in_place(self) {
+  folder = io.Folder.open_to_edit("g")
+  match self {
+    :tower_read_only => file_details.chmod("g/rooms/castle/tower", 0o555)
+    :tower_removed => folder.rename("rooms/castle/tower", "tower")
+    :place_taken => {
+      for path in ["rooms/castle/tower/wardrobe", "rooms/house/bedroom/wardrobe", undone_path] {
+        folder.make_folders(path)
+      }
+    }
+  }
+}
+
+test "whatever stops a room from moving, the game's own files are left as they were" {
+  move: Move = each(:carry("wardrobe", "window"), :carry_copy("wardrobe", "window"))
+  is_undo = each(false, true)
+  var opened = build("g", parse_drawing(wardrobe()))
+  if is_undo { opened.play(move) }
+  each(Obstacle.all).put_in_place()
+
+  before = (io.read_text("g/.maze/game.json"), io.list_names("g/.maze"))
+  if is_undo {
+    expect opened.undo() fails io.Error(_) | Trouble(_)
+  } else {
+    expect opened.play(move) fails io.Error(_) | Trouble(_)
+  }
+
+  expect (io.read_text("g/.maze/game.json"), io.list_names("g/.maze")) == before
+}
+
 test "a saved game can't be edited to go through a wall, or past the allowance" {
   (ways, reason) = each(
     ("skylight", "skylight is a wall, because it would leave the maze"),
