@@ -179,6 +179,8 @@ Only tested:
   finds the game as the last one left it.
 - That a command during which you save a file either changes nothing or says what was done. A file
   is saved before each of its file operations in turn.
+- That a room that won't move, such as a read-only one, leaves the saved game as it was, so that
+  moving it by hand afterwards is noticed.
 - That a crash, a power cut, a full disk or a second command never leaves half a move.
 - That undo doesn't remove a file, folder or link of yours, even one that you put in a copy while
   it's being undone, or after a crash. Such a thing is kept in the game's .maze/undone, and you're

@@ -332,8 +332,24 @@ fn check_same(expected: Tree, real: Tree) {
   if expected != real { fail Trouble.changed_by_hand(expected.differences(real)) }
 }
 
+// If the room won't move, the game is settled as it was. Otherwise the same change, made later by
+// hand, would pass for the unsettled move.
+fn Session.change_folders(edit self, change: Change) {
+  @move_room(change) catch error {
+    // A failing disk may only say so after the rename, and then the folders have to decide.
+    if error.reason is :other | :full | :read_only
+        and folders.read_tree(@folder, rooms_path) != @game.tree {
+      fail error
+    }
+
+    @settle(@game)
+    @check_again()
+    fail error
+  }
+}
+
 // Each change reaches the maze by a single rename, so a crash leaves all of it or none.
-fn Session.change_folders(self, change: Change) {
+fn Session.move_room(self, change: Change) {
   match change {
     :nothing => {}
     :relocate(from, to) => @folder.rename_new(room_path(from), room_path(to))
