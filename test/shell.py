@@ -1,11 +1,28 @@
 #!/usr/bin/env python3
 """Runs commands from a shell that's inside the maze, which the simulated machine can't do."""
 import os
+import random
 import shutil
 import subprocess
+from collections import Counter
 from pathlib import Path
 
 WARDROBE = (Path(__file__).parent / "../mazes/wardrobe.maze").read_text()
+BOXES = """moves 6
+room hall
+  start
+  door out: up, into yard
+  room box
+    door out: up
+    room tin
+      door out: up
+  room boxé
+    door out: up
+room yard
+  door out: up, into hall
+room vault
+  treasure
+"""
 GAME = Path("game").absolute()
 BEDROOM, TOWER = GAME / "rooms/house/bedroom", GAME / "rooms/castle/tower"
 BY_HAND = "maze: the rooms were changed by hand, so put them back to play on: "
@@ -19,9 +36,9 @@ def maze(command, shell=".", typed=""):
     return done.returncode, done.stdout, done.stderr
 
 
-def start(*moves):
+def start(*moves, drawing=WARDROBE):
     shutil.rmtree(GAME, ignore_errors=True)
-    Path("drawing").write_text(WARDROBE)
+    Path("drawing").write_text(drawing, encoding="utf-8")
     subprocess.run([os.environ["PROGRAM"], "build", "drawing", GAME], check=True, capture_output=True)
     for move in moves:
         assert maze(move)[0] == 0, move
@@ -57,6 +74,67 @@ def check_win_is_kept():
     assert maze("record drawing")[0] == 0
 
 
+def folders():
+    return {folder: os.stat(folder).st_ino for folder, _, _ in os.walk(GAME)}
+
+
+def everything():
+    paths = [os.path.join(folder, name) for folder, *names in os.walk(GAME) for name in sum(names, [])]
+    return {path: (os.lstat(path).st_ino, os.lstat(path).st_ctime_ns) for path in paths}
+
+
+def copy_over(source, target):
+    shutil.rmtree(target, ignore_errors=True)
+    shutil.copytree(source, target, symlinks=True)
+
+
+def folders_moved_by(command):
+    """Runs it from outside, a restart as single undos, and watches which folders leave their path."""
+    before, moved = folders(), set()
+    while maze("undo" if command == "restart" else command)[0] == 0:
+        moved |= {folder for folder, _ in before.items() - folders().items()}
+        if command != "restart":
+            break
+    return moved
+
+
+def check_from_every_folder(command, seen):
+    copy_over(GAME, "before")
+    moved = folders_moved_by(command)
+    copy_over("before", GAME)
+    usual = maze(command), maze("map")
+    copy_over("before", GAME)
+    for shell in folders():
+        before = everything()
+        outcome = maze(command, shell)
+        seen[command.split()[0], shell in moved] += usual[0][0] == 0
+        if shell in moved:
+            assert outcome == (1, "", f"maze: {CD_OUT}\n"), (command, shell, outcome)
+            assert everything() == before, (command, shell)
+        else:
+            assert (outcome, maze("map")) == usual, (command, shell, outcome)
+            copy_over("before", GAME)
+
+
+def check_random_games():
+    rng, seen = random.Random(1), Counter()
+    moves = [f"{verb} {room} {way}" for verb in ["carry", "copy"]
+             for room in ["box", "boxé", "tin"] for way in ["out", "box", "boxé", "tin"]]
+    moves += ["walk out", "walk box"]
+    for _ in range(6):
+        start(drawing=BOXES)
+        for _ in range(5):
+            move = next(move for move in rng.sample(moves, len(moves)) if maze(move)[0] == 0)
+            for command in ["undo", "restart"]:
+                check_from_every_folder(command, seen)
+            maze("undo")
+            check_from_every_folder(move, seen)
+            maze(move)
+    assert all(seen[verb, is_moved] >= 10
+               for verb in ["carry", "undo", "restart"] for is_moved in [False, True]), seen
+
+
+check_random_games()
 check_carry_by_hand()
 check_undo_by_hand()
 check_win_is_kept()
