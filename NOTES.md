@@ -58,6 +58,10 @@ None.
   only meets trouble once the last move is undone, it says "that was done, but".
 - A file error that comes once a room has moved, or partway through a restart, begins with what was
   done too. Like any file error, it ends the prompt.
+- The program can't tell where a shell is if its path has more than 4,095 bytes, and the runtime
+  prints a line to say so. It's then taken to be in any moving room that holds so long a path.
+- While hidden files wait in .maze/undone to be put away, a command that would do that from a shell
+  in there is refused, as it is from a room that has to move.
 - `build` needs a new or empty folder, without even a hidden file. `share` never replaces a file.
 - `record` refuses moves that don't win the drawing as it's now written.
 - `record` indents each move with two spaces, or with one tab if the drawing has tabs. It saves with

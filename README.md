@@ -51,8 +51,8 @@ Each is a command too, and the rooms are really there, in game/rooms:
 
 A door is a wall if it would leave the maze, goes round and round, or names a room that isn't
 there. Bumping into one costs nothing. Your shell doesn't know about walls, so `cd` through the
-skylight really does take you out of the maze. And `cd` out of a room before you carry it, or undo
-the move that brought it, or you'll be told that access is denied.
+skylight really does take you out of the maze. A carry, an undo or a restart that would move or
+remove the folder that you run it from is refused whole, so `cd` out of that room first.
 
 Next, try mazes/lanterns.maze and mazes/lighthouse.maze.
 
@@ -181,6 +181,7 @@ Only tested:
   is saved before each of its file operations in turn.
 - That a room that won't move, such as a read-only one, leaves the saved game as it was, so that
   moving it by hand afterwards is noticed.
+- That a command is refused whole from the folders that it would move, and works from all others.
 - That a crash, a power cut, a full disk or a second command never leaves half a move.
 - That undo doesn't remove a file, folder or link of yours, even one that you put in a copy while
   it's being undone, or after a crash. Such a thing is kept in the game's .maze/undone, and you're

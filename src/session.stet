@@ -35,6 +35,7 @@ pub type Trouble =
   | damaged(Text)
   | changed_by_hand(List<Difference>)
   | left_in_copy(path: Text)
+  | shell_in_room
 
 pub fn Trouble.message(self) -> Text {
   match self {
@@ -48,6 +49,7 @@ pub fn Trouble.message(self) -> Text {
     }
     :left_in_copy(path) =>
       "something of yours was in an undone copy, so move it out of the game's {path}"
+    :shell_in_room => "your shell is in a room that has to move, so cd out of it first"
   }
 }
 
@@ -242,8 +244,9 @@ pub fn Session.play(edit self, move: Move) {
   claim @game.allowance == old @game.allowance
   claim identical(@drawing, old @drawing)
 
-  // A move that's refused touches no file.
+  // A move that's refused writes no file.
   claim never uses files except [
+    files.read,
     Session.save,
     Session.change_folders,
     Session.finish,
@@ -254,6 +257,7 @@ pub fn Session.play(edit self, move: Move) {
   }
 
   claim if fails Refusal(_) { not is_legal(old @game, move) }
+  claim if fails Trouble(:shell_in_room) { wrote_nothing() }
 
   @check_untouched()
 
@@ -261,6 +265,7 @@ pub fn Session.play(edit self, move: Move) {
   change = after.play(move)
   if change is :nothing { return @settle(after) }
 
+  @check_shell_stays([change])
   @save(@game.moves, unsettled: move)
   @change_folders(change)
   @finish(after, undone: none)
@@ -279,14 +284,16 @@ pub fn Session.undo(edit self) {
     made.size > 0 and identical(replayed(@drawing.opening, made[..made.size - 1]), some(@game))
   }
 
-  // If the player has left anything in a room, no file is touched.
+  // If the player has left anything in a room, no file is written.
   claim never uses files except [
+    files.read,
     Session.save,
     Session.change_folders,
     Session.finish,
     Session.settle,
   ]
   claim if old @real_tree != old @game.tree { fails and wrote_nothing() }
+  claim if fails Trouble(:shell_in_room) { wrote_nothing() }
 
   @check_untouched()
 
@@ -297,6 +304,7 @@ pub fn Session.undo(edit self) {
   change = after.play(last) catch _ { panic("the last move was legal when the game was opened") }
   if change is :nothing { return @settle(before) }
 
+  @check_shell_stays([change.reversed()])
   @save(moves, unsettled: last)
   @change_folders(change.reversed())
   @finish(before, undone: last)
@@ -308,6 +316,8 @@ pub fn Session.restart(edit self) {
   }
 
   @check_untouched()
+  @check_shell_stays(@changes_made().map(change => change.reversed()))
+
   made = @game.moves.size
   while not @game.moves.is_empty() {
     @undo() catch failure {
@@ -321,6 +331,24 @@ pub fn Session.restart(edit self) {
 
       fail Setback { progress: :partly_undone, cause }
     }
+  }
+}
+
+fn Session.changes_made(self) -> List<Change> {
+  var game = copy @drawing.opening, changes = List<Change>()
+  for move in @game.moves {
+    changes.push(game.play(move) catch _ { panic("the moves were legal when the game was opened") })
+  }
+
+  changes
+}
+
+// The runtime won't rename a folder that holds the working folder.
+fn Session.check_shell_stays(self, changes: [Change]) {
+  rooms = changes.filter_map(change => change.vacated())
+  moving = @game.tree.things.keys().filter(place => rooms.any(room => place.starts_with(room)))
+  if folders.is_shell_in(@folder, moving.map(place => room_path(place))) {
+    fail Trouble.shell_in_room
   }
 }
 
@@ -403,8 +431,11 @@ fn Session.remove_copy_of(self, original: [Text]) {
     fail Trouble.left_in_copy(undone_path)
   }
 
+  remaining = folders.room_paths(undone_path, folders.read_tree(@folder, undone_path))
+  if folders.is_shell_in(@folder, remaining) { fail Trouble.shell_in_room }
+
   // A door that a power cut brought back would pass for something of the player's.
-  @folder.sync_all(folders.room_paths(undone_path, folders.read_tree(@folder, undone_path)))
+  @folder.sync_all(remaining)
   @keep_hidden_files()
   check_kept_copies(@folder)
 }

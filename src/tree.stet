@@ -25,6 +25,14 @@ pub fn Change.reversed(self) -> Change {
   }
 }
 
+// The room that this change moves or removes.
+pub fn Change.vacated(self) -> Place? {
+  match self {
+    :nothing | :duplicate(_, _) => none
+    :relocate(room, _) | :discard(room, _) => room
+  }
+}
+
 // The top of the maze is always a room, and isn't listed.
 pub type Tree { pub readonly things: Map<Place, Thing> }
   // Everything is inside a room.

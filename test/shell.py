@@ -1,5 +1,6 @@
 #!/usr/bin/env python3
 """Runs commands from a shell that's inside the maze, which the simulated machine can't do."""
+import json
 import os
 import random
 import shutil
@@ -29,9 +30,9 @@ BY_HAND = "maze: the rooms were changed by hand, so put them back to play on: "
 CD_OUT = "your shell is in a room that has to move, so cd out of it first"
 
 
-def maze(command, shell=".", typed=""):
+def maze(command, shell=".", typed="", game=GAME):
     verb, *names = command.split()
-    done = subprocess.run([os.environ["PROGRAM"], verb, GAME, *names], cwd=shell, input=typed,
+    done = subprocess.run([os.environ["PROGRAM"], verb, game, *names], cwd=shell, input=typed,
                           capture_output=True, encoding="utf-8")
     return done.returncode, done.stdout, done.stderr
 
@@ -72,6 +73,47 @@ def check_win_is_kept():
     code, output, errors = maze("play", shell=TOWER / "wardrobe", typed="restart\nlook\n")
     assert (code, errors) == (0, "") and output.endswith(f"Sorry, {CD_OUT}.\n{won[1]}"), output
     assert maze("record drawing")[0] == 0
+
+
+def check_odd_shells():
+    """A removed folder and another game's wardrobe are outside, and a link hides nothing."""
+    start()
+    copy_over(GAME, "game2")
+    assert maze("carry wardrobe window", shell="game2/rooms/house/bedroom/wardrobe")[0] == 0
+    os.symlink(GAME, "link")
+    assert maze("undo", TOWER / "wardrobe", game=Path("link").absolute())[2] == f"maze: {CD_OUT}\n"
+    os.mkdir("gone")
+    done = subprocess.run(["sh", "-c", 'rmdir ../gone && exec "$PROGRAM" undo "$0"', GAME],
+                          cwd="gone", capture_output=True)
+    assert (done.returncode, done.stderr) == (0, b""), done
+
+
+def check_shell_in_undone_copy():
+    """The undo was cut short, and what's left of the copy still has to be put away."""
+    start("copy wardrobe window")
+    undone, file = GAME / ".maze/undone", GAME / ".maze/game.json"
+    saved = json.loads(file.read_text())
+    saved["unsettled"] = saved["moves"].pop()
+    file.write_text(json.dumps(saved))
+    os.rename(TOWER / "wardrobe", undone)
+    (undone / ".directory").touch()
+    assert maze("look", shell=undone) == (1, "", f"maze: {CD_OUT}\n")
+    assert maze("look")[1].endswith("3 moves left.\n")
+
+
+def check_long_paths():
+    """The deepest room's path is around the longest that Linux can tell the program."""
+    for size in range(4093, 4099):
+        box = GAME / "rooms/yard/box"
+        rest = size - len(bytes(box))
+        names = ["a" * 99] * (rest // 100 - 1) + ["a" * (99 + rest % 100)]
+        nest = "".join(f"{' ' * depth}room {name}\n" for depth, name in enumerate(names, 4))
+        start("carry box out", "walk box", drawing=BOXES.replace("room box\n", "room box\n" + nest))
+        before = maze("look")
+        shell = os.open("/".join(names), os.O_DIRECTORY, dir_fd=os.open(box, os.O_DIRECTORY))
+        code, _, errors = maze("restart", shell=f"/proc/{os.getpid()}/fd/{shell}")
+        assert code == 1 and errors.endswith(f"maze: {CD_OUT}\n"), (size, errors)
+        assert maze("look") == before
 
 
 def folders():
@@ -138,3 +180,6 @@ check_random_games()
 check_carry_by_hand()
 check_undo_by_hand()
 check_win_is_kept()
+check_odd_shells()
+check_long_paths()
+check_shell_in_undone_copy()
