@@ -146,8 +146,9 @@ Proved:
   open, and any room that comes along is inside yours and wouldn't go inside itself or onto
   something of its name. Nobody gets more moves than the allowance.
 - A move that those rules refuse changes nothing and writes no file. If the folders that were read
-  had been changed by hand, a move or an undo is refused before it writes anything. In both cases,
-  opening the game may first tidy up after a crash.
+  had been changed by hand, a move or an undo is refused before it writes anything. Nor has it
+  written anything if it's refused for where your shell is. In each case, opening the game may first
+  tidy up after a crash or an unfinished undo.
 - Carrying or copying a room brings all that's in it, with the same directions on every door, and
   changes nothing else.
 - **Undo,** when it succeeds, gives back the game from before the last move: the exact tree, the

@@ -315,11 +315,16 @@ pub fn Session.restart(edit self) {
     identical(@game, old @drawing.opening) and @real_tree == @game.tree
   }
 
+  // No move is taken away unless the failure says so.
+  claim if fails and not fails Setback(_) { identical(@game, old @game) }
+
   @check_untouched()
   @check_shell_stays(@changes_made().map(change => change.reversed()))
 
   made = @game.moves.size
   while not @game.moves.is_empty() {
+    invariant @game.moves.size < made or identical(@game, old @game)
+
     @undo() catch failure {
       if not (0 < @game.moves.size < made) { fail failure }
 
@@ -352,7 +357,11 @@ fn Session.check_shell_stays(self, changes: [Change]) {
   }
 }
 
-pub fn Session.check_untouched(self) { check_same(@game.tree, @real_tree) }
+pub fn Session.check_untouched(self) {
+  claim succeeds == (@real_tree == @game.tree)
+
+  check_same(@game.tree, @real_tree)
+}
 
 fn check_same(expected: Tree, real: Tree) {
   claim succeeds == (expected == real)
@@ -363,6 +372,9 @@ fn check_same(expected: Tree, real: Tree) {
 // If the room won't move, the game is settled as it was. Otherwise the same change, made later by
 // hand, would pass for the unsettled move.
 fn Session.change_folders(edit self, change: Change) {
+  claim identical(@game, old @game) and identical(@drawing, old @drawing)
+  claim if fails Trouble(trouble) { trouble is :changed_by_hand(_) }
+
   @move_room(change) catch error {
     // A failing disk may only say so after the rename, and then the folders have to decide.
     if error.reason is :other | :full | :read_only
@@ -392,6 +404,9 @@ fn Session.move_room(self, change: Change) {
 // Once its room has moved, a move or an undo counts, whatever else is found to have changed.
 fn Session.finish(edit self, take game: Game, undone: Move?) {
   proved require identical(replayed(@drawing.opening, game.moves), some(game))
+
+  claim identical(@game, old game) and identical(@drawing, old @drawing)
+  claim if succeeds { @real_tree == @game.tree and is_saved(@game) }
 
   @game = game
   {
