@@ -146,9 +146,9 @@ Proved:
   open, and any room that comes along is inside yours and wouldn't go inside itself or onto
   something of its name. Nobody gets more moves than the allowance.
 - A move that those rules refuse changes nothing and writes no file. If the folders that were read
-  had been changed by hand, a move or an undo is refused before it writes anything. Nor has it
-  written anything if it's refused for where your shell is. In each case, opening the game may first
-  tidy up after a crash or an unfinished undo.
+  had been changed by hand, a move or an undo is refused before it writes anything. One that's
+  refused for where your shell is has written nothing either, though finding your shell is only
+  tested. In each case, opening the game may first tidy up after a crash or an unfinished undo.
 - Carrying or copying a room brings all that's in it, with the same directions on every door, and
   changes nothing else.
 - **Undo,** when it succeeds, gives back the game from before the last move: the exact tree, the
@@ -178,8 +178,8 @@ Only tested:
   restart, play on, record and share. Their undos are compared down to the inode numbers.
 - That a legal move, an undo, `record` and `share` go through on disk, and that the next command
   finds the game as the last one left it.
-- That a command during which you save a file either changes nothing or says what was done. A file
-  is saved before each of its file operations in turn.
+- That a carry, a copy, an undo or a restart during which you save a file either changes nothing or
+  says what was done. A file is saved before each of its file operations in turn.
 - That a room that won't move, such as a read-only one, leaves the saved game as it was, so that
   moving it by hand afterwards is noticed.
 - That a command is refused whole from the folders that it would move, and works from all others.

@@ -104,7 +104,7 @@ pub fn files_below(folder: io.Folder, top: Str) -> List<io.Entry> {
 // File managers and editors leave these behind. A drawing can't make one, as its names have no
 // dots.
 pub fn is_hidden_file(entry: io.Entry) -> Bool {
-  name = entry.name.cut_last('/').1 else entry.name
+  name = entry.name.cut_last('/').1 else entry.name  // A walk gives a whole path.
   entry.stat.kind is :file and name.starts_with(".")
 }
 

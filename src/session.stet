@@ -401,7 +401,8 @@ fn Session.move_room(self, change: Change) {
   }
 }
 
-// Once its room has moved, a move or an undo counts, whatever else is found to have changed.
+// Once its room has moved, a move or an undo counts, whatever else is found to have changed. An
+// undo passes the move that it took back.
 fn Session.finish(edit self, take game: Game, undone: Move?) {
   proved require identical(replayed(@drawing.opening, game.moves), some(game))
 
