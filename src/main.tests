@@ -25,6 +25,10 @@ pub fn refusal(message: Str) -> CommandResult {
   CommandResult { exit_code: 1, stderr: "maze: {message}\n" }
 }
 
+pub fn found_extra(path: Str) -> Text {
+  "the rooms were changed by hand, so put them back to play on: rooms/{path} is extra"
+}
+
 pub fn win(first_move: Str = "carry") {
   _ = output_of("{first_move} g wardrobe window")
   _ = output_of("walk g wardrobe")
@@ -38,8 +42,17 @@ pub const prompt_help = """
   These cost no move: look, map, hint, undo, restart, help, quit
   """
 
-pub fn left_in(folder: Str) -> Text {
-  "something of yours was in an undone copy, so move it out of the game's .maze/{folder}"
+// Gives a scene each number from 1 on, with a newly built game, for as long as it returns true.
+pub fn for_each_file_operation(scene: fn(Str, Int) -> Bool) {
+  with_drawing(() => {
+    var operation = 0
+    loop {
+      operation += 1
+      game = "g{operation}"
+      _ = output_of("build w.maze {game}")
+      if not scene(game, operation) { break }
+    }
+  })
 }
 
 // Runs a command, and meddles just before its nth file operation. It's none if there are fewer.

@@ -27,18 +27,18 @@ test "whatever fails, a maze is built whole or not at all" with scenarios {
   with_drawing(() => check_all_or_nothing("build w.maze g", reads: ["map g"]))
 }
 
+const folder_in_use = "a maze needs a new or empty folder to be built in"
+
 test "a build doesn't touch a folder that's in use" with scenarios {
   with_game(() => {
-    expect run_command(each("build w.maze g", "build w.maze ."))
-      == refusal("a maze needs a new or empty folder to be built in")
+    expect run_command(each("build w.maze g", "build w.maze .")) == refusal(folder_in_use)
   })
 }
 
 test "a folder that holds a hidden file isn't empty enough to build in" with scenarios {
   with_drawing(() => {
     write_file("g/.directory", "")
-    expect run_command("build w.maze g")
-      == refusal("a maze needs a new or empty folder to be built in")
+    expect run_command("build w.maze g") == refusal(folder_in_use)
   })
 }
 
@@ -51,8 +51,7 @@ test "build spares a won game whose rooms have gone, and an undone copy's files"
     write_file("attic.maze", attic_with_tin)
     write_file("game/.maze/game.json", saved)
     if has_kept_file { write_file("game/.maze/hidden/1/.diary", "day 1\n") }
-    expect run_command("build attic.maze game")
-      == refusal("a maze needs a new or empty folder to be built in")
+    expect run_command("build attic.maze game") == refusal(folder_in_use)
     expect read_file("game/.maze/game.json") == saved
   })
 }

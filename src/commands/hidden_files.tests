@@ -1,6 +1,6 @@
 // Hidden files in the rooms.
 import server/scenarios { read_file, run_command, write_file }
-import ../main { output_of, refusal, with_drawing, with_game }
+import ../main { found_extra, output_of, refusal, with_drawing, with_game }
 import ./drawings { attic }
 
 test "hidden files don't stop play, and any other file still does" with scenarios {
@@ -37,8 +37,7 @@ test "hidden files don't stop play, and any other file still does" with scenario
     expect output_of("restart game") == in_attic
 
     write_file("game/rooms/yard/notes.txt", "Try the shed.\n")
-    message =
-      "the rooms were changed by hand, so put them back to play on: rooms/yard/notes.txt is extra"
+    message = found_extra("yard/notes.txt")
     expect run_command("walk game ladder") == refusal(message)
     expect output_of("map game").ends_with("\nCareful: {message}\n")
   })

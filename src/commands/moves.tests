@@ -2,7 +2,7 @@
 import server/scenarios {
   check_all_or_nothing, check_concurrent, read_file, run_command, write_file,
 }
-import ../main { output_of, refusal, with_game }
+import ../main { found_extra, output_of, refusal, with_game }
 
 test "the wardrobe is carried to where its door works" with scenarios {
   with_game(() => {
@@ -43,9 +43,7 @@ test "after a change by hand, the map shows it and play waits" with scenarios {
   with_game(() => {
     write_file("g/rooms/house/diary", "mine")
     expect output_of("map g").contains("diary (not part of the maze)")
-    expect run_command("walk g window") == refusal(
-      "the rooms were changed by hand, so put them back to play on: rooms/house/diary is extra"
-    )
+    expect run_command("walk g window") == refusal(found_extra("house/diary"))
   })
 }
 

@@ -1,7 +1,9 @@
 // What's kept of a copy that's undone.
 import server/scenarios { check_all_or_nothing, read_file, run_command, write_file }
 import ../helpers { wardrobe }
-import ../main { left_in, output_of, refusal, run_meddled, win, with_drawing, with_game }
+import ../main {
+  for_each_file_operation, output_of, refusal, run_meddled, win, with_drawing, with_game,
+}
 import ./drawings { attic_with_tin }
 
 test "a copy with hidden files in it is undone, and they're kept each time" with scenarios {
@@ -29,6 +31,10 @@ test "whatever fails, a copy with a hidden file in it is undone whole or not at 
     write_file("g/rooms/castle/tower/wardrobe/.diary", "mine")
     check_all_or_nothing("undo g", reads: ["map g"])
   })
+}
+
+fn left_in(folder: Str) -> Text {
+  "something of yours was in an undone copy, so move it out of the game's .maze/{folder}"
 }
 
 test "a story that's saved in a kept copy stops play until it's moved out" with scenarios {
@@ -75,36 +81,33 @@ test "every command on a game is refused while a kept copy holds something of mi
 test "whenever a story is saved in a copy that's being undone, I'm told where it is"
     with scenarios {
   set_time_limit(120s)
-  with_drawing(() => {
-    var operation = 0, seen = Set<Text>()
-    loop {
-      operation += 1
-      game = "g{operation}"
-      _ = output_of("build w.maze {game}")
-      _ = output_of("copy {game} wardrobe window")
-      write_file("{game}/rooms/castle/tower/wardrobe/.directory", "")
-      outcome = run_meddled("undo {game}", operation, () => {
-        write_file("{game}/{find_copy(game)}/story.txt", "saved in {find_copy(game)}")
-      }) else break
+  var seen = Set<Text>()
+  for_each_file_operation((game, operation) => {
+    _ = output_of("copy {game} wardrobe window")
+    write_file("{game}/rooms/castle/tower/wardrobe/.directory", "")
+    outcome = run_meddled("undo {game}", operation, () => {
+      write_file("{game}/{find_copy(game)}/story.txt", "saved in {find_copy(game)}")
+    }) else return false
 
-      folder = find_copy(game)
-      seen.add(folder)
-      story = read_file("{game}/{folder}/story.txt") else panic("the story is kept")
-      look = run_command("look {game}")
-      expect look.stderr.contains(folder)
+    folder = find_copy(game)
+    seen.add(folder)
+    story = read_file("{game}/{folder}/story.txt") else panic("the story is kept")
+    look = run_command("look {game}")
+    expect look.stderr.contains(folder)
 
-      scenarios.remove_file("{game}/{folder}/story.txt")
-      if output_of("look {game}").ends_with("2 moves left.\n") {
-        expect outcome == look
-      } else if outcome.exit_code == 0 {
-        expect story == "saved in .maze/hidden/1"
-      } else {
-        expect outcome == refusal("that was done, but {left_in(folder.trim_prefix(".maze/"))}")
-      }
+    scenarios.remove_file("{game}/{folder}/story.txt")
+    if output_of("look {game}").ends_with("2 moves left.\n") {
+      expect outcome == look
+    } else if outcome.exit_code == 0 {
+      expect story == "saved in .maze/hidden/1"
+    } else {
+      expect outcome == refusal("that was done, but {left_in(folder.trim_prefix(".maze/"))}")
     }
 
-    expect seen.size == 3
+    true
   })
+
+  expect seen.size == 3
 }
 
 // Where a shell that was left in the copied wardrobe is now.
