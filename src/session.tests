@@ -143,16 +143,23 @@ fn Belonging.leave_in(self, room: io.Folder) {
   }
 }
 
+// The test is run once for each change that the work makes, with the disk failing at that one.
+fn stop_at_each_change(max_changes: Int, work: fn() fails io.Error | Refusal | Setback | Trouble) {
+  changes = each(0..=max_changes)
+  Fs.failing_changes = [changes]
+  work() catch io.Error(_) | Setback { cause: :disk(_), .. } {}
+
+  // The last run gets through all the work, so every change has had a turn.
+  if changes == max_changes { expect not Fs.failing_changes.is_empty() }
+  Fs.failing_changes = []
+}
+
 fn open_and_restart() { open("g").restart() }
 
 test "wherever an undo stops, what's then left in the copy is kept" {
   belonging = each(Belonging.all)
-  changes = each(0..=30)
   shell = shell_in_a_copy()
-  Fs.failing_changes = [changes]
-  open("g").undo() catch io.Error(_) | Setback { cause: :disk(_), .. } {}
-  if changes == 30 { expect not Fs.failing_changes.is_empty() }  // So every change has had a turn.
-  Fs.failing_changes = []
+  stop_at_each_change(30, () => open("g").undo())
 
   // It may be too late, if the undo has removed the room that it was meant for.
   belonging.leave_in(shell) catch io.Error { reason: :missing, .. } { return }
@@ -169,13 +176,9 @@ test "wherever an undo stops, what's then left in the copy is kept" {
 }
 
 test "wherever an undo stops, hidden files from before and after are kept, and play goes on" {
-  changes = each(0..=40)
   shell = shell_in_a_copy()
   shell.save("box/.diary", "before")
-  Fs.failing_changes = [changes]
-  open("g").undo() catch io.Error(_) | Setback { cause: :disk(_), .. } {}
-  if changes == 40 { expect not Fs.failing_changes.is_empty() }  // So every change has had a turn.
-  Fs.failing_changes = []
+  stop_at_each_change(40, () => open("g").undo())
 
   shell.save(".directory", "after")
   snapshot = read_snapshot("g")
@@ -280,15 +283,11 @@ test "tidying up after a crash opens no hidden file" {
 
 test "wherever a move or an undo stops, a snapshot changes nothing, and is the game that's opened next" {
   move: Move = each(:carry("wardrobe", "window"), :carry_copy("wardrobe", "window"))
-  changes = each(0..=60)
   _ = build("g", parse_drawing(wardrobe()))
-  Fs.failing_changes = [changes]
-  {
+  stop_at_each_change(60, () => {
     open("g").play(move)
     open("g").undo()
-  } catch io.Error(_) | Setback { cause: :disk(_), .. } {}
-
-  if changes == 60 { expect not Fs.failing_changes.is_empty() }  // So every change has had a turn.
+  })
 
   Fs.failing_changes = [0]
   snapshot = read_snapshot("g")
