@@ -56,3 +56,20 @@ pub const attic = """
   """
 
 pub const attic_with_tin = attic.replace("door lid: up two rooms and into the shed", "room tin")
+
+pub const toy_shop = """
+  title The Toy Shop
+  moves 2
+  room shop
+    start
+    door street: up, into square
+    door loft: up two rooms
+    door mirror: through the mirror
+    door spin: up, into shop
+    room crate
+      door hatch: up, into bank
+  room square
+    room bank
+      treasure
+
+  """

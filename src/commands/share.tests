@@ -3,6 +3,7 @@ import server/scenarios { check_all_or_nothing, read_file, run_command, write_fi
 import ../helpers { wardrobe }
 import ../layouts { Layout }
 import ../main { output_of, refusal, win, with_drawing, with_game }
+import ./drawings { toy_shop }
 
 test "recording replaces the solution, and keeps the rest of the drawing" with scenarios {
   with_game(() => {
@@ -153,5 +154,20 @@ test "a maze isn't shared unless its solution works" with scenarios {
     outcome = run_command("share w.maze gift.maze")
     expect outcome.exit_code == 1 and outcome.stderr.ends_with("{message}\n")
     expect read_file("gift.maze") is none
+  })
+}
+
+test "share names the move that meets a wall, and never replaces a file" with scenarios {
+  with_drawing(() => {
+    write_file("shop.maze", toy_shop + "solution\n  walk crate\n  walk hatch\n")
+    expect run_command("share shop.maze gift.maze") == refusal(
+      "the solution fails at move 2, walk hatch: hatch is a wall, because there's no room /shop/bank"
+    )
+
+    write_file("shop.maze", toy_shop + "solution\n  walk street\n  walk bank\n")
+    write_file("gift.maze", "Mine.\n")
+    outcome = run_command("share shop.maze gift.maze")
+    expect outcome.exit_code == 1 and outcome.stdout == "" and outcome.stderr.contains("gift.maze")
+    expect read_file("gift.maze") == "Mine.\n"
   })
 }

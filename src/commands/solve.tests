@@ -1,7 +1,7 @@
 // Finding the shortest win of a drawing.
 import server/scenarios { read_file, run_command, write_file }
 import ../main { output_of, refusal, with_drawing }
-import ./drawings { locked, long_way }
+import ./drawings { locked, long_way, toy_shop }
 
 test "solve shows the shortest win, and whether walking wins too" with scenarios {
   with_drawing(() => {
@@ -61,6 +61,7 @@ test "solve refuses a maze that can't be won, and a bad drawing" with scenarios 
   (text, message) = each(
     (locked, "this maze can't be won in 1,000,000 moves"),
     ("moves 1\nmoves 2", "line 2: a maze has only one line like this"),
+    (toy_shop + "solution d2Fs\n", "line 14: the sealed solution is damaged"),
   )
   with_drawing(() => {
     write_file("w.maze", text)
