@@ -2,11 +2,9 @@
 import file_details
 import io
 import system
-import unix { FileControl, FileInfo }
+import unix { FileControl }
 import ./game { treasure_name }
 import ./tree { Place, Thing, Tree }
-
-const max_path_bytes = 4095  // This limit is Linux's.
 
 const treasure_picture = """
      ________
@@ -122,27 +120,6 @@ fn is_treasure(room: io.Folder, file: io.Entry) -> Bool {
   file.name == treasure_name
     and file.stat.size == treasure_picture.size
     and room.read(file.name) == treasure_picture.bytes
-}
-
-// Whether the program was run from one of these paths in `folder`. A working folder whose path is
-// too long to be read is taken to be any of them that's so long.
-pub fn is_shell_in(folder: io.Folder, paths: [Text]) -> Bool {
-  if paths.is_empty() { return false }
-
-  top = match FileInfo.real_path_of(folder.handle) {
-    :ok(path) => "{path.trim_suffix("/")}/"
-    :failed(reason) => fail folder.error("", reason)
-  }
-
-  shell = io.real_path(".") catch error {
-    return match error.reason {
-      :missing => false
-      :denied | :invalid => paths.any(path => top.size + path.size > max_path_bytes)
-      else => fail error
-    }
-  }
-
-  paths.any(path => shell == top + path)
 }
 
 // The paths of `top`, and of each room of the tree that it holds.

@@ -4,6 +4,7 @@ import json { Json }
 import ./drawing { Drawing, parse_drawing }
 import ./folders
 import ./game { Game, Move, Refusal, is_legal, replayed }
+import ./shell
 import ./tree { Change, Difference, Tree }
 
 const rooms_path = "rooms"
@@ -265,7 +266,7 @@ pub fn Session.play(edit self, move: Move) {
   change = after.play(move)
   if change is :nothing { return @settle(after) }
 
-  @check_shell_stays([change])
+  shell.check_not_moved_by(@folder, @game.tree, [change])
   @save(@game.moves, unsettled: move)
   @change_folders(change)
   @finish(after, undone: none)
@@ -304,7 +305,7 @@ pub fn Session.undo(edit self) {
   change = after.play(last) catch _ { panic("the last move was legal when the game was opened") }
   if change is :nothing { return @settle(before) }
 
-  @check_shell_stays([change.reversed()])
+  shell.check_not_moved_by(@folder, @game.tree, [change.reversed()])
   @save(moves, unsettled: last)
   @change_folders(change.reversed())
   @finish(before, undone: last)
@@ -319,7 +320,7 @@ pub fn Session.restart(edit self) {
   claim if fails and not fails Setback(_) { identical(@game, old @game) }
 
   @check_untouched()
-  @check_shell_stays(@changes_made().map(change => change.reversed()))
+  shell.check_not_moved_by(@folder, @game.tree, @changes_made().map(change => change.reversed()))
 
   made = @game.moves.size
   while not @game.moves.is_empty() {
@@ -346,15 +347,6 @@ fn Session.changes_made(self) -> List<Change> {
   }
 
   changes
-}
-
-// The runtime won't rename a folder that holds the working folder.
-fn Session.check_shell_stays(self, changes: [Change]) {
-  rooms = changes.filter_map(change => change.vacated())
-  moving = @game.tree.things.keys().filter(place => rooms.any(room => place.starts_with(room)))
-  if folders.is_shell_in(@folder, moving.map(place => room_path(place))) {
-    fail Trouble.shell_in_room
-  }
 }
 
 pub fn Session.check_untouched(self) {
@@ -448,7 +440,7 @@ fn Session.remove_copy_of(self, original: [Text]) {
   }
 
   remaining = folders.room_paths(undone_path, folders.read_tree(@folder, undone_path))
-  if folders.is_shell_in(@folder, remaining) { fail Trouble.shell_in_room }
+  shell.check_not_in(@folder, remaining)
 
   // A door that a power cut brought back would pass for something of the player's.
   @folder.sync_all(remaining)
