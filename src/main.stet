@@ -8,6 +8,7 @@ import ./game
 import ./player { act }
 import ./session
 import ./solutions
+import ./trouble
 import ./views
 
 // A maze is shared only after its solution has been replayed to the treasure.
@@ -106,8 +107,8 @@ fn main() -> u8 {
       drawing.BadDrawing(bad) => bad.message()
       game.Refusal(refusal) => refusal.message()
       solutions.Unsolved(unsolved) => unsolved.message()
-      session.Setback(setback) => setback.message()
-      session.Trouble(trouble) => trouble.message()
+      trouble.Setback(setback) => setback.message()
+      trouble.Trouble(trouble) => trouble.message()
     }
 
     io.print_error("maze: {printf.replace_control_chars(message)}")

@@ -5,7 +5,8 @@ import system
 import ./advice { NoAdvice }
 import ./game { Move, Refusal }
 import ./phrases { BadPhrase, parse_move }
-import ./session { Session, Setback, Trouble }
+import ./session { Session }
+import ./trouble { Setback, Trouble }
 import ./views
 
 pub type Action = map | look | move(Move) | undo | restart

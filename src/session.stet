@@ -4,21 +4,12 @@ import json { Json }
 import ./drawing { Drawing, parse_drawing }
 import ./folders
 import ./game { Game, Move, Refusal, is_legal, replayed }
+import ./paths {
+  hidden_path, own_folder, room_path, rooms_path, saved_path, scratch_path, undone_path,
+}
 import ./shell
-import ./tree { Change, Difference, Tree }
-
-const rooms_path = "rooms"
-const own_folder = ".maze"
-const saved_path = ".maze/game.json"
-
-// Rooms are put together here, so that they appear in the maze whole, by one rename.
-const scratch_path = ".maze/scratch"
-
-// A copy that's undone leaves the maze by one rename too, and is taken apart here.
-const undone_path = ".maze/undone"
-
-// The hidden files of each undone copy are kept here, in a numbered folder.
-const hidden_path = ".maze/hidden"
+import ./tree { Change, Tree }
+import ./trouble { Setback, Trouble }
 
 data Saved {
   drawing: Text,
@@ -28,49 +19,6 @@ data Saved {
 }
 
 Saved is Json { is_saved = true }
-
-pub type Trouble =
-  | folder_in_use
-  | no_game
-  | nothing_to_undo
-  | damaged(Text)
-  | changed_by_hand(List<Difference>)
-  | left_in_copy(path: Text)
-  | shell_in_room
-
-pub fn Trouble.message(self) -> Text {
-  match self {
-    :folder_in_use => "a maze needs a new or empty folder to be built in"
-    :no_game => "no maze has been built in that folder"
-    :nothing_to_undo => "there's no move to undo"
-    :damaged(reason) => "the game's {saved_path} is damaged: {reason}"
-    :changed_by_hand(differences) => {
-      list = differences.map(each => "{room_path(each.place)} is {each.kind.name}").join(", ")
-      "the rooms were changed by hand, so put them back to play on: {list}"
-    }
-    :left_in_copy(path) =>
-      "something of yours was in an undone copy, so move it out of the game's {path}"
-    :shell_in_room => "your shell is in a room that has to move, so cd out of it first"
-  }
-}
-
-// What went wrong once a command had already changed the game.
-pub data Setback { progress: Progress, cause: Cause }
-pub type Cause = trouble(Trouble) | disk(io.Error)
-
-pub table Progress | words: Str {
-  done             | "that was done"
-  partly_undone    | "some moves were undone"
-}
-
-pub fn Setback.message(self) -> Text {
-  reason = match @cause {
-    :trouble(trouble) => trouble.message()
-    :disk(error) => "{error}"
-  }
-
-  "{@progress.words}, but {reason}"
-}
 
 // An open game. Other commands on the same game wait until it's dropped.
 pub type Session {
@@ -327,15 +275,9 @@ pub fn Session.restart(edit self) {
     invariant @game.moves.size < made or identical(@game, old @game)
 
     @undo() catch failure {
-      if not (0 < @game.moves.size < made) { fail failure }
-
-      cause: Cause = match failure {
-        Setback(setback) => setback.cause
-        Trouble(trouble) => :trouble(trouble)
-        io.Error(error) => :disk(error)
-      }
-
-      fail Setback { progress: :partly_undone, cause }
+      // The undo's own failure is true of the whole restart if it took back no move, or every move.
+      if @game.moves.size == made or @game.moves.is_empty() { fail failure }
+      fail Setback(:partly_undone, () => fail failure)
     }
   }
 }
@@ -413,12 +355,7 @@ fn Session.finish(edit self, take game: Game, undone: Move?) {
     @settle(game)
     @check_again()
   } catch failure {
-    cause: Cause = match failure {
-      Trouble(trouble) => :trouble(trouble)
-      io.Error(error) => :disk(error)
-    }
-
-    fail Setback { progress: :done, cause }
+    fail Setback(:done, () => fail failure)
   }
 }
 
@@ -497,6 +434,3 @@ spec fn wrote_nothing() -> Bool {
 spec fn is_saved(game: Game) -> Bool {
   last Session.save(_, moves, unsettled) returned _ and moves == game.moves and unsettled is none
 }
-
-// A room's path inside the game's folder.
-pub fn room_path(place: [Text]) -> Text { folders.path_of(rooms_path, place) }

@@ -1,6 +1,7 @@
 import file_details
 import system { FakeDisk }
 import ./helpers { wardrobe }
+import ./tree { Difference }
 
 with Fs, Disk, FileInfo, FileControl = FakeDisk.new()
 

@@ -2,8 +2,9 @@
 // player's shell is refused before it begins to.
 import io
 import unix { FileInfo }
-import ./session { Trouble, room_path }
+import ./paths { room_path }
 import ./tree { Change, Tree }
+import ./trouble { Trouble }
 
 const max_path_bytes = 4095  // This limit is Linux's.
 
