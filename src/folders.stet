@@ -1,4 +1,5 @@
-// Turns a tree into real folders and links, and reads one back. No link is ever followed.
+// Writes a tree as real folders and links, reads one back, and removes what was written. No link is
+// ever followed.
 import file_details
 import io
 import system
@@ -82,7 +83,7 @@ pub fn read_tree(folder: io.Folder, top: Str) -> Tree {
   while unread.pop() is some(room) {
     opened = folder.subfolder(path_of(top, room))
     for entry in opened.list() {
-      if is_hidden_file(entry) { continue }
+      if is_hidden_file(entry.name, entry.stat) { continue }
 
       thing = read_thing(opened, entry)
       if thing is :room { unread.push((copy room) + [entry.name]) }
@@ -93,17 +94,10 @@ pub fn read_tree(folder: io.Folder, top: Str) -> Tree {
   tree
 }
 
-// All that's below `top` at any depth, apart from folders. There's nothing unless it's a folder.
-pub fn files_below(folder: io.Folder, top: Str) -> List<io.Entry> {
-  if folder.stat(top)?.kind != :folder { return [] }
-  folder.walk(top, _ => true).filter(entry => entry.stat.kind is not :folder)
-}
-
 // File managers and editors leave these behind. A drawing can't make one, as its names have no
 // dots.
-pub fn is_hidden_file(entry: io.Entry) -> Bool {
-  name = entry.name.cut_last('/').1 else entry.name  // A walk gives a whole path.
-  entry.stat.kind is :file and name.starts_with(".")
+pub fn is_hidden_file(name: Str, stat: io.Stat) -> Bool {
+  stat.kind is :file and name.starts_with(".")
 }
 
 fn read_thing(room: io.Folder, entry: io.Entry) -> Thing {

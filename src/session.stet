@@ -10,6 +10,7 @@ import ./paths {
 import ./shell
 import ./tree { Change, Tree }
 import ./trouble { Setback, Trouble }
+import ./undone_copies
 
 data Saved {
   drawing: Text,
@@ -59,8 +60,7 @@ pub fn build(path: Path, drawing: Drawing) -> Session {
 // A build that was cut short leaves only the game's own folder, with no sign of play in it.
 fn is_in_use(folder: io.Folder) -> Bool {
   if folder.list().any(entry => entry.name != own_folder or entry.stat.kind is not :folder)
-      or folder.exists(undone_path)
-      or not folders.files_below(folder, hidden_path).is_empty() {
+      or undone_copies.has_remains(folder) {
     return true
   }
 
@@ -110,14 +110,8 @@ pub fn read_snapshot(path: Path) -> Snapshot {
   (session, saved) = load(folder, lock)
   var game = session.game
   if saved.unsettled is some(move) and session.recovered(move, saved.is_undone) is some(recovered) {
-    if move is :carry_copy(room, _)
-        and not folders.can_remove_room(
-          session.folder,
-          undone_path,
-          game.tree,
-          game.here + [room],
-        ) {
-      fail Trouble.left_in_copy(undone_path)
+    if move is :carry_copy(room, _) {
+      undone_copies.check_can_clear_away(session.folder, game.tree, game.here + [room])
     }
 
     game = recovered
@@ -130,7 +124,7 @@ pub fn read_snapshot(path: Path) -> Snapshot {
 // Returns the game without any unsettled move, and all that was saved.
 fn load(take folder: io.Folder, take lock: io.Lock) -> (Session, Saved) {
   if not folder.exists(rooms_path) or not folder.exists(saved_path) { fail Trouble.no_game }
-  check_kept_copies(folder)
+  undone_copies.check_kept(folder)
 
   (saved, drawing) = read_saved(folder)
   game = replay_saved(drawing.opening, saved.moves)
@@ -176,7 +170,10 @@ fn Session.recover(edit self, unsettled: Move, is_undone: Bool) {
 
   // The run that was cut short may not have synced its rename.
   @sync_folders()
-  if unsettled is :carry_copy(room, _) { @remove_copy_of(@game.here + [room]) }
+  if unsettled is :carry_copy(room, _) {
+    undone_copies.clear_away(@folder, @game.tree, @game.here + [room])
+  }
+
   @settle(game)
 }
 
@@ -346,7 +343,7 @@ fn Session.finish(edit self, take game: Game, undone: Move?) {
   @game = game
   {
     if undone is some(:carry_copy(room, _)) {
-      @remove_copy_of(game.here + [room]) catch failure {
+      undone_copies.clear_away(@folder, @game.tree, game.here + [room]) catch failure {
         @save(game.moves, unsettled: undone, is_undone: true)
         fail failure
       }
@@ -362,51 +359,6 @@ fn Session.finish(edit self, take game: Game, undone: Move?) {
 fn Session.check_again(edit self) {
   @real_tree = folders.read_tree(@folder, rooms_path)
   @check_untouched()
-}
-
-// A shell or an editor may have saved something in the copy since the rooms were read. If so, the
-// move stays unsettled until its owner has fetched that, unless it's only hidden files.
-fn Session.remove_copy_of(self, original: [Text]) {
-  // Nothing is put away without a word unless the check found only hidden files.
-  claim before Session.keep_hidden_files(_) { last folders.can_remove_room returned true }
-
-  folders.remove_room(@folder, undone_path, @game.tree, original)
-  if not @folder.exists(undone_path) { return }
-  if not folders.can_remove_room(@folder, undone_path, @game.tree, original) {
-    fail Trouble.left_in_copy(undone_path)
-  }
-
-  remaining = folders.room_paths(undone_path, folders.read_tree(@folder, undone_path))
-  shell.check_not_in(@folder, remaining)
-
-  // A door that a power cut brought back would pass for something of the player's.
-  @folder.sync_all(remaining)
-  @keep_hidden_files()
-  check_kept_copies(@folder)
-}
-
-// A hidden file mustn't hold up an undo, but it may be a diary or an editor's unsaved work. One
-// rename takes them all, even while a file manager is writing more.
-fn Session.keep_hidden_files(self) {
-  // No file is removed or replaced, not even one that was kept earlier.
-  claim never uses files except [files.read, io.Folder.make_folders, io.Folder.rename_new]
-
-  @folder.make_folders(hidden_path)
-  var number = 1
-  while @folder.exists("{hidden_path}/{number}") { number += 1 }
-  @folder.rename_new(undone_path, "{hidden_path}/{number}")
-}
-
-// A shell or an editor that was left in a copy goes on saving there after it's been put away.
-fn check_kept_copies(folder: io.Folder) {
-  if folder.stat(hidden_path)?.kind != :folder { return }
-
-  for number in folder.list_names(hidden_path).filter_map(name => name.to_int()).sorted() {
-    path = "{hidden_path}/{number}"
-    if not folders.files_below(folder, path).all(folders.is_hidden_file) {
-      fail Trouble.left_in_copy(path)
-    }
-  }
 }
 
 // Makes this the saved game, so that the folders no longer decide whether a move counts.
