@@ -1,6 +1,6 @@
 // What a search can tell a builder, or a player who's stuck.
 import ./atlas { chart }
-import ./game { Game, Move, Refusal, is_at_treasure, replayed }
+import ./game { Game, Move, Refusal, is_at_treasure, replay, replayed, wins }
 import ./phrases { show_move }
 import ./search { Means, Search }
 import ./views { count_moves }
@@ -45,11 +45,6 @@ pub fn Hint.report(self) -> Text {
     :make(move, distance) => "Try: {show_move(move)}\nThe treasure is {count_moves(distance)} away."
     :undo(count) => "You can't win from here. Undo {count_moves(count)}."
   }
-}
-
-// Every move is legal, so there aren't too many, and the last one finds a treasure.
-spec fn wins(opening: Game, moves: [Move]) -> Bool {
-  replayed(opening, moves) is some(game) and is_at_treasure(game)
 }
 
 pub fn solve(opening: Game, max_work: Int = search.max_work) -> Solution uses nothing {
@@ -115,12 +110,6 @@ pub fn hint(opening: Game, game: Game, max_work: Int = search.max_work) -> Hint 
 fn confirm(opening: Game, moves: [Move]) {
   claim wins(opening, moves)
 
-  var game = copy opening
-  for index, move in moves {
-    invariant identical(replayed(opening, moves[..index]), some(game))
-
-    _ = game.play(move) catch _ { panic("the search only makes legal moves") }
-  }
-
+  game = replay(opening, moves) catch _ { panic("the search only makes legal moves") }
   if not game.is_won() { panic("the search's win ends at a treasure") }
 }

@@ -138,6 +138,31 @@ pub spec fn replayed(opening: Game, moves: [Move]) -> Game? {
   before.after(last)
 }
 
+// Every move is legal, so there aren't too many, and the last one finds a treasure.
+pub spec fn wins(opening: Game, moves: [Move]) -> Bool {
+  replayed(opening, moves) is some(game) and is_at_treasure(game)
+}
+
+// Moves are numbered from 1.
+pub data RefusedMove { number: Int, move: Move, refusal: Refusal }
+
+// Makes these moves in memory, and returns the game that they lead to.
+pub fn replay(opening: Game, moves: [Move], on_change: fn(take Change) = ignore_change) -> Game {
+  claim if succeeds { identical(replayed(opening, moves), some(result)) }
+
+  var game = copy opening
+  for index, move in moves {
+    invariant identical(replayed(opening, moves[..index]), some(game))
+
+    change = game.play(move) catch refusal { fail RefusedMove { number: index + 1, move, refusal } }
+    on_change(change)
+  }
+
+  game
+}
+
+pub fn ignore_change(take _change: Change) {}
+
 fn Game.destination_of(self, way: Text) -> Place {
   match follow(@tree, @here, way) {
     :room(place) => place

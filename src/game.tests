@@ -47,3 +47,15 @@ test "a refused move says why, and costs nothing" {
   expect game.play(:carry("box", "same")) fails :name_taken(_)
   expect game == small_game()
 }
+
+test "a replay gives each move's change, and says which move is refused" {
+  var changes = List<Change>()
+  moves: List<Move> = [:carry("box", "red"), :walk("box"), :walk("lid")]
+  expect replay(small_game(), moves, change => changes.push(change)).is_won()
+  expect changes == [:relocate(place("hall/box"), place("park/garden/box")), :nothing, :nothing]
+  expect replay(small_game(allowance: 2), moves) fails RefusedMove {
+    number: 3,
+    move: :walk("lid"),
+    refusal: :out_of_moves,
+  }
+}

@@ -3,7 +3,7 @@ import io
 import json { Json }
 import ./drawing { Drawing, parse_drawing }
 import ./folders
-import ./game { Game, Move, Refusal, is_legal, replayed }
+import ./game { Game, Move, Refusal, is_legal, replay, replayed }
 import ./paths {
   hidden_path, own_folder, room_path, rooms_path, saved_path, scratch_path, undone_path,
 }
@@ -142,14 +142,7 @@ fn read_saved(folder: io.Folder) -> (Saved, Drawing) {
 fn replay_saved(opening: Game, moves: [Move]) -> Game {
   claim if succeeds { identical(replayed(opening, moves), some(result)) }
 
-  var game = copy opening
-  for index, move in moves {
-    invariant identical(replayed(opening, moves[..index]), some(game))
-
-    _ = game.play(move) catch refusal { fail Trouble.damaged(refusal.message()) }
-  }
-
-  game
+  replay(opening, moves) catch refused { fail Trouble.damaged(refused.refusal.message()) }
 }
 
 // After a crash, the real folders say whether the unsettled move counts. If they match neither
@@ -280,9 +273,9 @@ pub fn Session.restart(edit self) {
 }
 
 fn Session.changes_made(self) -> List<Change> {
-  var game = copy @drawing.opening, changes = List<Change>()
-  for move in @game.moves {
-    changes.push(game.play(move) catch _ { panic("the moves were legal when the game was opened") })
+  var changes = List<Change>()
+  _ = replay(@drawing.opening, @game.moves, change => changes.push(change)) catch _ {
+    panic("the moves were legal when the game was opened")
   }
 
   changes

@@ -1,7 +1,7 @@
 // Recording a maze's solution, and sharing a maze whose solution works.
 import io
 import ./drawing { Drawing, parse_drawing }
-import ./game { Game, Move, Refusal, is_at_treasure, replayed }
+import ./game { Game, Move, Refusal, RefusedMove, is_at_treasure, replay, wins }
 import ./phrases { show_move }
 import ./session
 
@@ -21,10 +21,7 @@ pub fn Unsolved.message(self) -> Text {
   }
 }
 
-// Played from the start, every move of the solution is legal, and the last one finds a treasure.
-spec fn is_solved(drawing: Drawing) -> Bool {
-  replayed(drawing.opening, drawing.solution) is some(game) and is_at_treasure(game)
-}
+spec fn is_solved(drawing: Drawing) -> Bool { wins(drawing.opening, drawing.solution) }
 
 // An opening holds the rooms, doors, treasures, start and allowance.
 spec fn is_same_maze(one: Drawing, other: Drawing) -> Bool {
@@ -88,11 +85,8 @@ fn read_back(text: Str, drawing: Drawing) -> Drawing {
 fn replay_in_memory(drawing: Drawing) {
   claim if succeeds { is_solved(drawing) }
 
-  var game = copy drawing.opening
-  for index, move in drawing.solution {
-    invariant identical(replayed(drawing.opening, drawing.solution[..index]), some(game))
-
-    _ = game.play(move) catch refusal { fail Unsolved.refused(index + 1, move, refusal) }
+  game = replay(drawing.opening, drawing.solution) catch RefusedMove { number, move, refusal } {
+    fail Unsolved.refused(number, move, refusal)
   }
 
   if not game.is_won() { fail Unsolved.stops_short }
@@ -122,29 +116,30 @@ pub fn share(drawing: Drawing, file: Path) {
 
 // Returns the won game that this drawing's solution ends in.
 pub fn check(text: Str) -> Game {
-  claim if succeeds { is_won_by_solution(result, parse_drawing(text)) }
+  claim if succeeds { is_end_of_solution(result, parse_drawing(text)) }
   claim if succeeds { is_solved(parse_drawing(text)) }
 
   drawing = parse_drawing(text)
   io.with_temp_folder(folder => replay_in_folders(drawing, folder))
 }
 
-spec fn is_won_by_solution(game: Game, drawing: Drawing) -> Bool {
-  game.tree.things.get(game.here + ["treasure.txt"]) == :treasure
+// This game has made just the solution's moves, within the allowance, and stands at a treasure.
+spec fn is_end_of_solution(game: Game, drawing: Drawing) -> Bool {
+  is_at_treasure(game)
     and game.moves == drawing.opening.moves + drawing.solution
     and drawing.solution.size <= drawing.opening.allowance
 }
 
 fn replay_in_folders(drawing: Drawing, folder: Path) -> Game {
-  claim if succeeds { is_won_by_solution(result, drawing) and is_solved(drawing) }
+  claim if succeeds { is_end_of_solution(result, drawing) and is_solved(drawing) }
 
   if drawing.solution.is_empty() { fail Unsolved.none_recorded }
 
-  var replay = session.build(folder, drawing)
+  var built = session.build(folder, drawing)
   for index, move in drawing.solution {
-    replay.play(move) catch Refusal(refusal) { fail Unsolved.refused(index + 1, move, refusal) }
+    built.play(move) catch Refusal(refusal) { fail Unsolved.refused(index + 1, move, refusal) }
   }
 
-  if not replay.game.is_won() { fail Unsolved.stops_short }
-  replay.game
+  if not built.game.is_won() { fail Unsolved.stops_short }
+  built.game
 }
