@@ -1,25 +1,17 @@
 // A game on disk. Its folder holds the maze itself in rooms/, and the game's own files in .maze/.
 import io
-import json { Json }
+import json
 import ./drawing { Drawing, parse_drawing }
 import ./folders
 import ./game { Game, Move, Refusal, is_legal, replay, replayed }
 import ./paths {
   hidden_path, own_folder, room_path, rooms_path, saved_path, scratch_path, undone_path,
 }
+import ./saved_game { HalfMove, Saved, replay_saved }
 import ./shell
 import ./tree { Change, Tree }
 import ./trouble { Setback, Trouble }
 import ./undone_copies
-
-data Saved {
-  drawing: Text,
-  moves: List<Move> = [],
-  unsettled: Move? = none,  // one more move, while its folders are being changed
-  is_undone: Bool = false,  // that move is surely undone, but its copy couldn't be cleared away
-}
-
-Saved is Json { is_saved = true }
 
 // An open game. Other commands on the same game wait until it's dropped.
 pub type Session {
@@ -51,7 +43,7 @@ pub fn build(path: Path, drawing: Drawing) -> Session {
   folder.make_folders(own_folder)
   folder.remove_tree(scratch_path)
   folders.write_room(folder, scratch_path, drawing.opening.tree, [])
-  folder.save(saved_path, json.encode(Saved { drawing: drawing.text }))
+  saved_game.write(folder, drawing, [], half_move: none)
   folder.rename_new(scratch_path, rooms_path)
   real_tree = folders.read_tree(folder, rooms_path)
   Session { folder, lock, drawing, game: drawing.opening, real_tree }
@@ -65,8 +57,8 @@ fn is_in_use(folder: io.Folder) -> Bool {
   }
 
   if not folder.exists(saved_path) { return false }
-  (saved, _) = read_saved(folder) catch _ { return true }
-  not saved.moves.is_empty() or saved.unsettled is not none
+  (saved, _) = saved_game.read(folder) catch _ { return true }
+  not saved.moves.is_empty() or saved.half_move() is not none
 }
 
 pub fn open(path: Path) -> Session {
@@ -87,7 +79,7 @@ pub fn open(path: Path) -> Session {
 
   lock = folder.lock()
   var (session, saved) = load(folder, lock)
-  if saved.unsettled is some(move) { session.recover(move, saved.is_undone) }
+  if saved.half_move() is some(half_move) { session.recover(half_move) }
   session
 }
 
@@ -109,8 +101,8 @@ pub fn read_snapshot(path: Path) -> Snapshot {
   lock = folder.lock(shared: true)
   (session, saved) = load(folder, lock)
   var game = session.game
-  if saved.unsettled is some(move) and session.recovered(move, saved.is_undone) is some(recovered) {
-    if move is :carry_copy(room, _) {
+  if saved.half_move() is some(half_move) and session.recovered(half_move) is some(recovered) {
+    if half_move.move() is :carry_copy(room, _) {
       undone_copies.check_can_clear_away(session.folder, game.tree, game.here + [room])
     }
 
@@ -126,44 +118,30 @@ fn load(take folder: io.Folder, take lock: io.Lock) -> (Session, Saved) {
   if not folder.exists(rooms_path) or not folder.exists(saved_path) { fail Trouble.no_game }
   undone_copies.check_kept(folder)
 
-  (saved, drawing) = read_saved(folder)
+  (saved, drawing) = saved_game.read(folder)
   game = replay_saved(drawing.opening, saved.moves)
   real_tree = folders.read_tree(folder, rooms_path)
   (Session { folder, lock, drawing, game, real_tree }, saved)
 }
 
-fn read_saved(folder: io.Folder) -> (Saved, Drawing) {
-  contents = folder.read(saved_path)
-  saved = json.decode_saved<Saved>(contents) catch e { fail Trouble.damaged("{e}") }
-  drawing = parse_drawing(saved.drawing) catch e { fail Trouble.damaged(e.message()) }
-  (saved, drawing)
-}
-
-fn replay_saved(opening: Game, moves: [Move]) -> Game {
-  claim if succeeds { identical(replayed(opening, moves), some(result)) }
-
-  replay(opening, moves) catch refused { fail Trouble.damaged(refused.refusal.message()) }
-}
-
 // After a crash, the real folders say whether the unsettled move counts. If they match neither
 // side, it stays unsettled until someone has put them back.
-fn Session.recovered(self, unsettled: Move, is_undone: Bool) -> Game? {
-  if is_undone { return @game }
-
-  after = replay_saved(@game, [unsettled])
+fn Session.recovered(self, half_move: HalfMove) -> Game? {
+  :in_doubt(move) = half_move else return @game
+  after = replay_saved(@game, [move])
   if @real_tree == after.tree { after } else if @real_tree == @game.tree { @game } else { none }
 }
 
-fn Session.recover(edit self, unsettled: Move, is_undone: Bool) {
+fn Session.recover(edit self, half_move: HalfMove) {
   claim identical(@drawing, old @drawing)
   claim @game.moves == old @game.moves
-    or (@game.moves == old @game.moves + [unsettled] and @real_tree == @game.tree)
+    or (@game.moves == old @game.moves + [half_move.move()] and @real_tree == @game.tree)
 
-  game = @recovered(unsettled, is_undone) else return
+  game = @recovered(half_move) else return
 
   // The run that was cut short may not have synced its rename.
   @sync_folders()
-  if unsettled is :carry_copy(room, _) {
+  if half_move.move() is :carry_copy(room, _) {
     undone_copies.clear_away(@folder, @game.tree, @game.here + [room])
   }
 
@@ -205,9 +183,9 @@ pub fn Session.play(edit self, move: Move) {
   if change is :nothing { return @settle(after) }
 
   shell.check_not_moved_by(@folder, @game.tree, [change])
-  @save(@game.moves, unsettled: move)
+  @save(@game.moves, half_move: :in_doubt(move))
   @change_folders(change)
-  @finish(after, undone: none)
+  @finish(after, change, move)
 }
 
 // The last move becomes unsettled again, and then its change is reversed.
@@ -244,9 +222,9 @@ pub fn Session.undo(edit self) {
   if change is :nothing { return @settle(before) }
 
   shell.check_not_moved_by(@folder, @game.tree, [change.reversed()])
-  @save(moves, unsettled: last)
+  @save(moves, half_move: :in_doubt(last))
   @change_folders(change.reversed())
-  @finish(before, undone: last)
+  @finish(before, change.reversed(), last)
 }
 
 pub fn Session.restart(edit self) {
@@ -325,9 +303,8 @@ fn Session.move_room(self, change: Change) {
   }
 }
 
-// Once its room has moved, a move or an undo counts, whatever else is found to have changed. An
-// undo passes the move that it took back.
-fn Session.finish(edit self, take game: Game, undone: Move?) {
+// Once its room has moved, a move or an undo counts, whatever else is found to have changed.
+fn Session.finish(edit self, take game: Game, change: Change, move: Move) {
   proved require identical(replayed(@drawing.opening, game.moves), some(game))
 
   claim identical(@game, old game) and identical(@drawing, old @drawing)
@@ -335,9 +312,9 @@ fn Session.finish(edit self, take game: Game, undone: Move?) {
 
   @game = game
   {
-    if undone is some(:carry_copy(room, _)) {
-      undone_copies.clear_away(@folder, @game.tree, game.here + [room]) catch failure {
-        @save(game.moves, unsettled: undone, is_undone: true)
+    if change is :discard(_, original) {
+      undone_copies.clear_away(@folder, game.tree, original) catch failure {
+        @save(game.moves, half_move: :undone(move))
         fail failure
       }
     }
@@ -359,13 +336,12 @@ fn Session.settle(edit self, take game: Game) {
   proved require identical(replayed(@drawing.opening, game.moves), some(game))
 
   @folder.remove_tree(scratch_path)
-  @save(game.moves, unsettled: none)
+  @save(game.moves, half_move: none)
   @game = game
 }
 
-fn Session.save(self, moves: List<Move>, unsettled: Move?, is_undone: Bool = false) {
-  saved = Saved { drawing: @drawing.text, moves, unsettled, is_undone }
-  @folder.save(saved_path, json.encode(saved))
+fn Session.save(self, moves: List<Move>, half_move: HalfMove?) {
+  saved_game.write(@folder, @drawing, moves, half_move)
 }
 
 spec fn wrote_nothing() -> Bool {
@@ -377,5 +353,5 @@ spec fn wrote_nothing() -> Bool {
 
 // The next command will start from this game.
 spec fn is_saved(game: Game) -> Bool {
-  last Session.save(_, moves, unsettled) returned _ and moves == game.moves and unsettled is none
+  last Session.save(_, moves, half_move) returned _ and moves == game.moves and half_move is none
 }

@@ -9,7 +9,7 @@ with Fs, Disk, FileInfo, FileControl = FakeDisk.new()
 fn crash_during(move: Move, folders_have_moved: Bool) {
   var crashed = build("g", parse_drawing(wardrobe()))
   if folders_have_moved { crashed.play(move) }
-  crashed.save([], unsettled: move)
+  crashed.save([], half_move: :in_doubt(move))
 }
 
 test "a file that's left in a room after a crash is kept, and the move is settled once it's gone" {
@@ -277,7 +277,7 @@ test "tidying up after a crash opens no hidden file" {
   crash_during(move, folders_have_moved: true)
   without = count_opens(() => { _ = open("g") })
 
-  open("g").save([], unsettled: move)
+  open("g").save([], half_move: :in_doubt(move))
   Fs.files["g/rooms/castle/garden/.treasure.txt.swp"] = []
   expect count_opens(() => { _ = open("g") }) == without
 }
@@ -335,6 +335,6 @@ test "a saved game can't be edited to go through a wall, or past the allowance" 
     ("window slide window slide", "there are no moves left"),
   )
   moves: List<Move> = ways.words().map(way => Move.walk(way))
-  build("g", parse_drawing(wardrobe())).save(moves, unsettled: none)
+  build("g", parse_drawing(wardrobe())).save(moves, half_move: none)
   expect open("g") fails Trouble.damaged(reason)
 }
