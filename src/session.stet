@@ -1,4 +1,6 @@
 // A game on disk. Its folder holds the maze itself in rooms/, and the game's own files in .maze/.
+part moves
+
 import io
 import json
 import ./drawing { Drawing, parse_drawing }
@@ -153,112 +155,6 @@ fn Session.sync_folders(self) {
   @folder.sync_all(folders.room_paths(rooms_path, @real_tree) + [hidden_path, own_folder, ""])
 }
 
-pub fn Session.play(edit self, move: Move) {
-  claim if succeeds { @real_tree == @game.tree and is_saved(@game) }
-  claim if succeeds or fails Setback(_) { @game.moves == old @game.moves + [move] }
-  claim if succeeds { identical((old @game).after(move), some(@game)) }
-  claim if fails and not fails Setback(_) { identical(@game, old @game) }
-  claim @game.allowance == old @game.allowance
-  claim identical(@drawing, old @drawing)
-
-  // A move that's refused writes no file.
-  claim never uses files except [
-    files.read,
-    Session.save,
-    Session.change_folders,
-    Session.finish,
-    Session.settle,
-  ]
-  claim if old @real_tree != old @game.tree or not is_legal(old @game, move) {
-    fails and wrote_nothing()
-  }
-
-  claim if fails Refusal(_) { not is_legal(old @game, move) }
-  claim if fails Trouble(:shell_in_room) { wrote_nothing() }
-
-  @check_untouched()
-
-  var after = @game
-  change = after.play(move)
-  if change is :nothing { return @settle(after) }
-
-  shell.check_not_moved_by(@folder, @game.tree, [change])
-  @save(@game.moves, half_move: :in_doubt(move))
-  @change_folders(change)
-  @finish(after, change, move)
-}
-
-// The last move becomes unsettled again, and then its change is reversed.
-pub fn Session.undo(edit self) {
-  claim if succeeds { @real_tree == @game.tree and is_saved(@game) }
-  claim identical(@drawing, old @drawing)
-  claim if fails and not fails Setback(_) { identical(@game, old @game) }
-
-  // The tree, the player's room and the moves left are as they were before the last move. By
-  // Session's own claim, that game too was what these earlier moves lead to.
-  claim if succeeds or fails Setback(_) {
-    made = old @game.moves
-    made.size > 0 and identical(replayed(@drawing.opening, made[..made.size - 1]), some(@game))
-  }
-
-  // If the player has left anything in a room, no file is written.
-  claim never uses files except [
-    files.read,
-    Session.save,
-    Session.change_folders,
-    Session.finish,
-    Session.settle,
-  ]
-  claim if old @real_tree != old @game.tree { fails and wrote_nothing() }
-  claim if fails Trouble(:shell_in_room) { wrote_nothing() }
-
-  @check_untouched()
-
-  var moves = copy @game.moves
-  last = moves.pop() else fail Trouble.nothing_to_undo
-  before = replay_saved(@drawing.opening, moves)
-  var after = copy before
-  change = after.play(last) catch _ { panic("the last move was legal when the game was opened") }
-  if change is :nothing { return @settle(before) }
-
-  shell.check_not_moved_by(@folder, @game.tree, [change.reversed()])
-  @save(moves, half_move: :in_doubt(last))
-  @change_folders(change.reversed())
-  @finish(before, change.reversed(), last)
-}
-
-pub fn Session.restart(edit self) {
-  claim if succeeds {
-    identical(@game, old @drawing.opening) and @real_tree == @game.tree
-  }
-
-  // No move is taken away unless the failure says so.
-  claim if fails and not fails Setback(_) { identical(@game, old @game) }
-
-  @check_untouched()
-  shell.check_not_moved_by(@folder, @game.tree, @changes_made().map(change => change.reversed()))
-
-  made = @game.moves.size
-  while not @game.moves.is_empty() {
-    invariant @game.moves.size < made or identical(@game, old @game)
-
-    @undo() catch failure {
-      // The undo's own failure is true of the whole restart if it took back no move, or every move.
-      if @game.moves.size == made or @game.moves.is_empty() { fail failure }
-      fail Setback(:partly_undone, () => fail failure)
-    }
-  }
-}
-
-fn Session.changes_made(self) -> List<Change> {
-  var changes = List<Change>()
-  _ = replay(@drawing.opening, @game.moves, change => changes.push(change)) catch _ {
-    panic("the moves were legal when the game was opened")
-  }
-
-  changes
-}
-
 pub fn Session.check_untouched(self) {
   claim succeeds == (@real_tree == @game.tree)
 
@@ -269,66 +165,6 @@ fn check_same(expected: Tree, real: Tree) {
   claim succeeds == (expected == real)
 
   if expected != real { fail Trouble.changed_by_hand(expected.differences(real)) }
-}
-
-// If the room won't move, the game is settled as it was. Otherwise the same change, made later by
-// hand, would pass for the unsettled move.
-fn Session.change_folders(edit self, change: Change) {
-  claim identical(@game, old @game) and identical(@drawing, old @drawing)
-  claim if fails Trouble(trouble) { trouble is :changed_by_hand(_) }
-
-  @move_room(change) catch error {
-    // A failing disk may only say so after the rename, and then the folders have to decide.
-    if error.reason is :other | :full | :read_only
-        and folders.read_tree(@folder, rooms_path) != @game.tree {
-      fail error
-    }
-
-    @settle(@game)
-    @check_again()
-    fail error
-  }
-}
-
-// Each change reaches the maze by a single rename, so a crash leaves all of it or none.
-fn Session.move_room(self, change: Change) {
-  match change {
-    :nothing => {}
-    :relocate(from, to) => @folder.rename_new(room_path(from), room_path(to))
-    :duplicate(from, to) => {
-      folders.write_room(@folder, scratch_path, @game.tree, from)
-      @folder.rename_new(scratch_path, room_path(to))
-    }
-    :discard(duplicate, _) => @folder.rename_new(room_path(duplicate), undone_path)
-  }
-}
-
-// Once its room has moved, a move or an undo counts, whatever else is found to have changed.
-fn Session.finish(edit self, take game: Game, change: Change, move: Move) {
-  proved require identical(replayed(@drawing.opening, game.moves), some(game))
-
-  claim identical(@game, old game) and identical(@drawing, old @drawing)
-  claim if succeeds { @real_tree == @game.tree and is_saved(@game) }
-
-  @game = game
-  {
-    if change is :discard(_, original) {
-      undone_copies.clear_away(@folder, game.tree, original) catch failure {
-        @save(game.moves, half_move: :undone(move))
-        fail failure
-      }
-    }
-
-    @settle(game)
-    @check_again()
-  } catch failure {
-    fail Setback(:done, () => fail failure)
-  }
-}
-
-fn Session.check_again(edit self) {
-  @real_tree = folders.read_tree(@folder, rooms_path)
-  @check_untouched()
 }
 
 // Makes this the saved game, so that the folders no longer decide whether a move counts.
@@ -342,16 +178,4 @@ fn Session.settle(edit self, take game: Game) {
 
 fn Session.save(self, moves: List<Move>, half_move: HalfMove?) {
   saved_game.write(@folder, @drawing, moves, half_move)
-}
-
-spec fn wrote_nothing() -> Bool {
-  Session.save never called
-    and Session.change_folders never called
-    and Session.finish never called
-    and Session.settle never called
-}
-
-// The next command will start from this game.
-spec fn is_saved(game: Game) -> Bool {
-  last Session.save(_, moves, half_move) returned _ and moves == game.moves and half_move is none
 }
