@@ -1,23 +1,16 @@
 #!/usr/bin/env python3
 """Plays two games alike, while hidden files come and go in one of them, and compares them."""
-import json
 import os
 import random
-import subprocess
 import threading
 from collections import Counter
 from contextlib import suppress
 from pathlib import Path
 
-DRAWING = Path(__file__).parent / "../mazes/wardrobe.maze"
+from helpers import MAZES, build, maze, unsettle_last_move
+
 COMMANDS = ["look", "map", "hint", "undo", "undo", "restart", "walk wardrobe", "walk back",
             "walk slide", "carry wardrobe window", "copy wardrobe window", "copy wardrobe window"]
-
-
-def maze(game, command):
-    verb, *names = command.split()
-    done = subprocess.run([os.environ["PROGRAM"], verb, game, *names], capture_output=True)
-    return done.returncode, done.stdout, done.stderr
 
 
 def rooms(game):
@@ -41,15 +34,6 @@ def browse(game, stop):
         os.close(room)
 
 
-def unsettle_last_move(game):
-    """Leaves the game as a crash would, just after that move's folders were changed."""
-    file = Path(game, ".maze/game.json")
-    saved = json.loads(file.read_text())
-    if saved.get("moves") and not saved.get("unsettled"):  # A hint leaves one unsettled.
-        saved["unsettled"] = saved["moves"].pop()
-        file.write_text(json.dumps(saved))
-
-
 def play(rng):
     seen, diaries = Counter(), []
     for turn in range(1000):
@@ -59,7 +43,7 @@ def play(rng):
         if rng.random() < 0.3:
             unsettle_last_move("browsed")
         command = rng.choice(COMMANDS)
-        expected, got = maze("plain", command), maze("browsed", command)
+        expected, got = maze(command, "plain"), maze(command, "browsed")
         assert got == expected, (turn, command, got, expected)
         seen[command.split()[0]] += expected[0] == 0
     assert min(seen.values()) >= 10, seen
@@ -67,7 +51,7 @@ def play(rng):
 
 
 for game in ["plain", "browsed"]:
-    subprocess.run([os.environ["PROGRAM"], "build", DRAWING, game], check=True, capture_output=True)
+    build(MAZES / "wardrobe.maze", game)
 
 stop = threading.Event()
 file_manager = threading.Thread(target=browse, args=("browsed", stop))

@@ -17,6 +17,8 @@ import subprocess
 from collections import Counter
 from pathlib import Path
 
+from helpers import build, draw, output_of
+
 ROOMS = ["a", "b", "c", "d"]
 DOORS = ["x", "y", "z"]
 OPENAT2, RESOLVE_BENEATH = 437, 8
@@ -24,17 +26,9 @@ libc = ctypes.CDLL(None, use_errno=True)
 seen = Counter()
 
 
-def maze(*arguments, code=0):
-    done = subprocess.run([os.environ["PROGRAM"], *arguments], capture_output=True, encoding="utf-8")
-    assert done.returncode == code, (arguments, done)
-    return done.stdout
-
-
-def build(game, lines, allowance=99):
-    with open(game + ".maze", "w") as file:
-        # No door can name this room, so its treasure is never found by accident.
-        file.write("\n".join([f"moves {allowance}", "room vault", " treasure", *lines]))
-    return maze("build", game + ".maze", game)
+def build_drawn(game, lines, allowance=99):
+    # No door can name the vault, so its treasure is never found by accident.
+    return build(draw(game, allowance, lines), game)
 
 
 def snapshot(top, with_inodes=False):
@@ -76,7 +70,8 @@ def door_shown(description):
 
 def doors_on_map(game):
     doors, place = {}, []
-    for margin, name, rest in re.findall(r"^([│ ]*)[├└]─ (\w+)(.*)$", maze("map", game), re.M):
+    drawn = output_of("map", game)
+    for margin, name, rest in re.findall(r"^([│ ]*)[├└]─ (\w+)(.*)$", drawn, re.M):
         place = place[:len(margin) // 3] + [name]
         if door_shown(rest):
             doors["/" + "/".join(place)] = door_shown(rest)
@@ -145,7 +140,7 @@ class RandomGame:
         self.rng, self.allowance = random.Random(seed), allowance
         self.game, self.top, self.twin = f"game{seed}", f"game{seed}/rooms", f"twin{seed}"
         lines = ["start", *random_room(self.rng, 0, treasure_odds)]
-        self.opening = (build(self.game, lines, allowance), snapshot(self.top))
+        self.opening = (build_drawn(self.game, lines, allowance), snapshot(self.top))
         self.drawing = Path(self.game + ".maze").read_text()
         subprocess.run(["cp", "-a", self.top, self.twin], check=True)
         self.here, self.has_undone = "/", False
@@ -167,7 +162,7 @@ class RandomGame:
         check_room(output, self.top, self.here, status)
 
     def look(self):
-        output = maze("look", self.game)
+        output = output_of("look", self.game)
         self.check_output(output)
         return output, snapshot(self.top, with_inodes=True)
 
@@ -181,7 +176,7 @@ class RandomGame:
 
         before = self.look()
         names = [way] if verb == "walk" else [room, way]
-        output = maze(verb, self.game, *names, code=0 if is_legal else 1)
+        output = output_of(verb, self.game, *names, code=0 if is_legal else 1)
         if is_legal:
             seen[verb] += 1
             seen["after-undo"] += self.has_undone
@@ -202,7 +197,8 @@ class RandomGame:
         kept = len(self.history) - 1 if command == "undo" else 0
         _, self.here, before = self.history[kept]
         del self.history[kept:]
-        assert (maze(command, self.game), snapshot(self.top, with_inodes=True)) == before, self.game
+        output = output_of(command, self.game)
+        assert (output, snapshot(self.top, with_inodes=True)) == before, self.game
         shutil.rmtree(self.twin)
         subprocess.run(["cp", "-a", self.top, self.twin], check=True)
         self.has_undone = True
@@ -211,7 +207,7 @@ class RandomGame:
     def record_and_share(self):
         ours, gift, friend = Path(self.game + ".maze"), Path("gift.maze"), "friend"
         before = ours.read_bytes()
-        maze("record", self.game, ours, code=0 if self.is_won() else 1)
+        output_of("record", self.game, ours, code=0 if self.is_won() else 1)
         if not self.is_won():
             assert ours.read_bytes() == before, self.game
             return
@@ -219,11 +215,11 @@ class RandomGame:
         moves = [move for move, _, _ in self.history]
         solution = "".join(f"  {move}\n" for move in moves)
         assert ours.read_text() == f"{self.drawing}\n\nsolution\n{solution}", self.game
-        maze("share", ours, gift)
+        output_of("share", ours, gift)
         seal = base64.b64encode("\n".join(moves).encode()).decode()
         assert gift.read_text() == f"{self.drawing}\n\nsolution {seal}\n", self.game
-        assert maze("check", gift).endswith(f" in {count_moves(len(moves))}.\n"), self.game
-        assert (maze("build", gift, friend), snapshot(friend + "/rooms")) == self.opening, self.game
+        assert output_of("check", gift).endswith(f" in {count_moves(len(moves))}.\n"), self.game
+        assert (build(gift, friend), snapshot(friend + "/rooms")) == self.opening, self.game
         gift.unlink()
         shutil.rmtree(friend)
         seen["shared"] += 1
@@ -231,7 +227,7 @@ class RandomGame:
     def undo_all(self):
         while self.history:
             self.go_back("undo")
-        maze("undo", self.game, code=1)
+        output_of("undo", self.game, code=1)
         assert os.listdir(self.game + "/.maze") == ["game.json"]
 
 
@@ -256,19 +252,20 @@ def play_short_games(seed):
 
 
 def check_long_chain():
-    build("chain", ["start", "room d0", *(f"door d{n}: into d{n - 1}" for n in range(1, 43))])
+    doors = [f"door d{n}: into d{n - 1}" for n in range(1, 43)]
+    build_drawn("chain", ["start", "room d0", *doors])
     check_map("chain")
 
 
 def check_changes_by_hand():
-    build("hand", ["room a", " start", " room b", "  door x: up 2, into c", "room c"])
+    build_drawn("hand", ["room a", " start", " room b", "  door x: up 2, into c", "room c"])
     os.rename("hand/rooms/a", "hand/rooms/c/a")
     os.symlink("./c//a/b/", "hand/rooms/y")
     check_map("hand")
-    maze("walk", "hand", "b", code=1)
+    output_of("walk", "hand", "b", code=1)
     os.rename("hand/rooms/c/a", "hand/rooms/a")
     os.remove("hand/rooms/y")
-    maze("walk", "hand", "b")
+    output_of("walk", "hand", "b")
 
 
 for seed in range(15):

@@ -1,11 +1,10 @@
 #!/usr/bin/env python3
 """Runs solve and hint on the largest mazes that they have to answer, and on ones that they can't."""
-import json
 import os
 import subprocess
-from pathlib import Path
 
-MAZES = Path(__file__).parent.parent / "mazes"
+from helpers import MAZES, PROGRAM, build, draw, editing_saved
+
 GAVE_UP = "maze: there are too many ways to try"
 UNWINNABLE = "maze: this maze can't be won in 1,000,000 moves"
 DETOUR = "into z up " * 800  # nearly the longest directions that Linux takes
@@ -13,7 +12,7 @@ DETOUR = "into z up " * 800  # nearly the longest directions that Linux takes
 
 def expect(arguments, answer, seconds=10):
     """Times the processor and not the clock, since other tests run alongside."""
-    process = subprocess.Popen([os.environ["PROGRAM"], *arguments], encoding="utf-8",
+    process = subprocess.Popen([PROGRAM, *arguments], encoding="utf-8",
                                stdout=subprocess.PIPE, stderr=subprocess.STDOUT)
     output = process.stdout.read()
     _, status, usage = os.wait4(process.pid, 0)
@@ -24,18 +23,16 @@ def expect(arguments, answer, seconds=10):
     assert spent < seconds and megabytes < 1000, arguments
 
 
-def draw(name, *lines):
-    Path(name + ".maze").write_text("\n".join(["moves 1000000", "room vault", " treasure", *lines]))
-    return name + ".maze"
+def generous(name, *lines):
+    return draw(name, 1_000_000, lines)
 
 
 def played(drawing, ways):
     """Builds a game with these walks already made, which change no folder."""
     game = drawing.removesuffix(".maze")
-    subprocess.run([os.environ["PROGRAM"], "build", drawing, game], check=True, capture_output=True)
-    file = Path(game, ".maze/game.json")
-    saved = json.loads(file.read_text())
-    file.write_text(json.dumps({**saved, "moves": [{"walk": way} for way in ways]}))
+    build(drawing, game)
+    with editing_saved(game) as saved:
+        saved["moves"] = [{"walk": way} for way in ways]
     return game
 
 
@@ -62,12 +59,12 @@ for maze, length in [("wardrobe", 3), ("lanterns", 3), ("lighthouse", 7)]:
 nest = [f"{' ' * depth}room {'x' * 255}" for depth in range(2, 90)]
 long_doors = [f" door d{number}: up {DETOUR} into hall" for number in range(150)]
 for drawing in [
-    draw("few", *boxes(2)),
-    draw("many", *boxes(90)),
-    draw("crowded", *boxes(3000)),
-    draw("heavy", *boxes(2, *(f"  door d{number}: up 99" for number in range(50_000)))),
-    draw("deep", *boxes(2, *nest)),
-    draw("winding", "room z", *boxes(2), *long_doors),
+    generous("few", *boxes(2)),
+    generous("many", *boxes(90)),
+    generous("crowded", *boxes(3000)),
+    generous("heavy", *boxes(2, *(f"  door d{number}: up 99" for number in range(50_000)))),
+    generous("deep", *boxes(2, *nest)),
+    generous("winding", "room z", *boxes(2), *long_doors),
 ]:
     expect(["solve", drawing], GAVE_UP)
 expect(["hint", played("many.maze", ["box0"])], GAVE_UP)
@@ -76,26 +73,26 @@ expect(["hint", played("many.maze", ["box0"])], GAVE_UP)
 # than a larger maze would be allowed.
 long_nest = [f"{' ' * depth}room {'x' * 255}" for depth in range(165)]
 long_names = ring(10, name=lambda number: f"{number:0255}")
-expect(["solve", draw("named", *long_names, " start", *long_nest)], UNWINNABLE)
+expect(["solve", generous("named", *long_names, " start", *long_nest)], UNWINNABLE)
 through_all = " ".join(f"through d{number}" for number in range(39))
 detours = [f"door d{number}: {DETOUR}" for number in range(39)]
 chain = [f"door c{number}: {DETOUR} through c{number + 1}" for number in range(115)]
 slow_ring = ring(10, detour=through_all, door="door far: up through c0")
-expect(["solve", draw("slow", *slow_ring, " start", "room z", *detours, *chain)], UNWINNABLE)
+expect(["solve", generous("slow", *slow_ring, " start", "room z", *detours, *chain)], UNWINNABLE)
 
 # Nearly all of this one's time goes on the 20,000 positions before it may give up.
-slowest = draw("slowest", *ring(12, door="door far: up through c0"), " start", "room z", *chain)
+slowest = generous("slowest", *ring(12, door="door far: up through c0"), " start", "room z", *chain)
 expect(["solve", slowest], GAVE_UP)
 
 # Size alone is no reason to give up.
 corridor = [f"room r{number}\n door on: up into r{number + 1}" for number in range(100_000)]
 corridor = ["room porch", " start", " door on: up into r0", *corridor, " door end: up into vault"]
-expect(["solve", draw("corridor", *corridor)], "The shortest win takes 100,001 moves.")
+expect(["solve", generous("corridor", *corridor)], "The shortest win takes 100,001 moves.")
 links = [f"door d{number}: through d{number + 1}" for number in range(100_000)]
-expect(["solve", draw("links", "start", *links)], "The shortest win takes 1 move.")
+expect(["solve", generous("links", "start", *links)], "The shortest win takes 1 move.")
 
 # The player jumped into a ring long ago. Each undo mustn't search all of it again.
-pit = draw("pit", "room edge", " start", " door jump: up into r0", " door win: up into vault",
-           *ring(10), *(f"room spare{number}" for number in range(200)))
+pit = generous("pit", "room edge", " start", " door jump: up into r0", " door win: up into vault",
+               *ring(10), *(f"room spare{number}" for number in range(200)))
 expect(["hint", played(pit, ["jump"] + ["on"] * 100_000)],
        "You can't win from here. Undo 100,001 moves.")

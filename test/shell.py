@@ -1,6 +1,5 @@
 #!/usr/bin/env python3
 """Runs commands from a shell that's inside the maze, which the simulated machine can't do."""
-import json
 import os
 import random
 import shutil
@@ -8,7 +7,9 @@ import subprocess
 from collections import Counter
 from pathlib import Path
 
-WARDROBE = (Path(__file__).parent / "../mazes/wardrobe.maze").read_text()
+from helpers import MAZES, build, maze, output_of, unsettle_last_move
+
+WARDROBE = (MAZES / "wardrobe.maze").read_text()
 BOXES = """moves 6
 room hall
   start
@@ -30,58 +31,52 @@ BY_HAND = "maze: the rooms were changed by hand, so put them back to play on: "
 CD_OUT = "your shell is in a room that has to move, so cd out of it first"
 
 
-def maze(command, shell=".", typed="", game=GAME):
-    verb, *names = command.split()
-    done = subprocess.run([os.environ["PROGRAM"], verb, game, *names], cwd=shell, input=typed,
-                          capture_output=True, encoding="utf-8")
-    return done.returncode, done.stdout, done.stderr
-
-
 def start(*moves, drawing=WARDROBE):
     shutil.rmtree(GAME, ignore_errors=True)
     Path("drawing").write_text(drawing, encoding="utf-8")
-    subprocess.run([os.environ["PROGRAM"], "build", "drawing", GAME], check=True, capture_output=True)
+    build("drawing", GAME)
     for move in moves:
-        assert maze(move)[0] == 0, move
+        output_of(move, GAME)
 
 
 def check_carry_by_hand():
     start()
-    before = maze("look")
-    assert maze("carry wardrobe window", shell=BEDROOM / "wardrobe")[0] == 1
+    before = maze("look", GAME)
+    assert maze("carry wardrobe window", GAME, shell=BEDROOM / "wardrobe")[0] == 1
     os.rename(BEDROOM / "wardrobe", TOWER / "wardrobe")
     differences = "rooms/castle/tower/wardrobe is extra, rooms/house/bedroom/wardrobe is missing\n"
-    assert maze("look") == (1, "", BY_HAND + differences), maze("look")
+    assert maze("look", GAME) == (1, "", BY_HAND + differences), maze("look", GAME)
     os.rename(TOWER / "wardrobe", BEDROOM / "wardrobe")
-    assert maze("look") == before
+    assert maze("look", GAME) == before
 
 
 def check_undo_by_hand():
     start("copy wardrobe window")
-    assert maze("undo", shell=TOWER / "wardrobe")[0] == 1
+    assert maze("undo", GAME, shell=TOWER / "wardrobe")[0] == 1
     shutil.rmtree(TOWER / "wardrobe")
-    assert maze("look") == (1, "", BY_HAND + "rooms/castle/tower/wardrobe is missing\n")
+    assert maze("look", GAME) == (1, "", BY_HAND + "rooms/castle/tower/wardrobe is missing\n")
 
 
 def check_win_is_kept():
     start("carry wardrobe window", "walk wardrobe", "walk back")
-    won = maze("look")
-    outcome = maze("restart", shell=TOWER / "wardrobe")
-    assert maze("look") == won, maze("look")
+    won = maze("look", GAME)
+    outcome = maze("restart", GAME, shell=TOWER / "wardrobe")
+    assert maze("look", GAME) == won, maze("look", GAME)
     assert outcome == (1, "", f"maze: {CD_OUT}\n"), outcome
 
-    code, output, errors = maze("play", shell=TOWER / "wardrobe", typed="restart\nlook\n")
+    code, output, errors = maze("play", GAME, shell=TOWER / "wardrobe", typed="restart\nlook\n")
     assert (code, errors) == (0, "") and output.endswith(f"Sorry, {CD_OUT}.\n{won[1]}"), output
-    assert maze("record drawing")[0] == 0
+    assert maze("record drawing", GAME)[0] == 0
 
 
 def check_odd_shells():
     """A removed folder and another game's wardrobe are outside, and a link hides nothing."""
     start()
     copy_over(GAME, "game2")
-    assert maze("carry wardrobe window", shell="game2/rooms/house/bedroom/wardrobe")[0] == 0
+    assert maze("carry wardrobe window", GAME, shell="game2/rooms/house/bedroom/wardrobe")[0] == 0
     os.symlink(GAME, "link")
-    assert maze("undo", TOWER / "wardrobe", game=Path("link").absolute())[2] == f"maze: {CD_OUT}\n"
+    outcome = maze("undo", Path("link").absolute(), shell=TOWER / "wardrobe")
+    assert outcome[2] == f"maze: {CD_OUT}\n"
     os.mkdir("gone")
     done = subprocess.run(["sh", "-c", 'rmdir ../gone && exec "$PROGRAM" undo "$0"', GAME],
                           cwd="gone", capture_output=True)
@@ -91,14 +86,12 @@ def check_odd_shells():
 def check_shell_in_undone_copy():
     """The undo was cut short, and what's left of the copy still has to be put away."""
     start("copy wardrobe window")
-    undone, file = GAME / ".maze/undone", GAME / ".maze/game.json"
-    saved = json.loads(file.read_text())
-    saved["unsettled"] = saved["moves"].pop()
-    file.write_text(json.dumps(saved))
+    undone = GAME / ".maze/undone"
+    unsettle_last_move(GAME)
     os.rename(TOWER / "wardrobe", undone)
     (undone / ".directory").touch()
-    assert maze("look", shell=undone) == (1, "", f"maze: {CD_OUT}\n")
-    assert maze("look")[1].endswith("3 moves left.\n")
+    assert maze("look", GAME, shell=undone) == (1, "", f"maze: {CD_OUT}\n")
+    assert maze("look", GAME)[1].endswith("3 moves left.\n")
 
 
 def check_long_paths():
@@ -109,11 +102,11 @@ def check_long_paths():
         names = ["a" * 99] * (rest // 100 - 1) + ["a" * (99 + rest % 100)]
         nest = "".join(f"{' ' * depth}room {name}\n" for depth, name in enumerate(names, 4))
         start("carry box out", "walk box", drawing=BOXES.replace("room box\n", "room box\n" + nest))
-        before = maze("look")
+        before = maze("look", GAME)
         shell = os.open("/".join(names), os.O_DIRECTORY, dir_fd=os.open(box, os.O_DIRECTORY))
-        code, _, errors = maze("restart", shell=f"/proc/{os.getpid()}/fd/{shell}")
+        code, _, errors = maze("restart", GAME, shell=f"/proc/{os.getpid()}/fd/{shell}")
         assert code == 1 and errors.endswith(f"maze: {CD_OUT}\n"), (size, errors)
-        assert maze("look") == before
+        assert maze("look", GAME) == before
 
 
 def folders():
@@ -133,7 +126,7 @@ def copy_over(source, target):
 def folders_moved_by(command):
     """Runs it from outside, a restart as single undos, and watches which folders leave their path."""
     before, moved = folders(), set()
-    while maze("undo" if command == "restart" else command)[0] == 0:
+    while maze("undo" if command == "restart" else command, GAME)[0] == 0:
         moved |= {folder for folder, _ in before.items() - folders().items()}
         if command != "restart":
             break
@@ -144,17 +137,17 @@ def check_from_every_folder(command, seen):
     copy_over(GAME, "before")
     moved = folders_moved_by(command)
     copy_over("before", GAME)
-    usual = maze(command), maze("map")
+    usual = maze(command, GAME), maze("map", GAME)
     copy_over("before", GAME)
     for shell in folders():
         before = everything()
-        outcome = maze(command, shell)
+        outcome = maze(command, GAME, shell=shell)
         seen[command.split()[0], shell in moved] += usual[0][0] == 0
         if shell in moved:
             assert outcome == (1, "", f"maze: {CD_OUT}\n"), (command, shell, outcome)
             assert everything() == before, (command, shell)
         else:
-            assert (outcome, maze("map")) == usual, (command, shell, outcome)
+            assert (outcome, maze("map", GAME)) == usual, (command, shell, outcome)
             copy_over("before", GAME)
 
 
@@ -166,12 +159,12 @@ def check_random_games():
     for _ in range(6):
         start(drawing=BOXES)
         for _ in range(5):
-            move = next(move for move in rng.sample(moves, len(moves)) if maze(move)[0] == 0)
+            move = next(move for move in rng.sample(moves, len(moves)) if maze(move, GAME)[0] == 0)
             for command in ["undo", "restart"]:
                 check_from_every_folder(command, seen)
-            maze("undo")
+            maze("undo", GAME)
             check_from_every_folder(move, seen)
-            maze(move)
+            maze(move, GAME)
     assert all(seen[verb, is_moved] >= 10
                for verb in ["carry", "undo", "restart"] for is_moved in [False, True]), seen
 
