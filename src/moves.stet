@@ -29,7 +29,7 @@ pub fn Session.play(edit self, move: Move) {
   var after = @game
   change = after.play(move)
   if change is :nothing { return @settle(after) }
-  @change_rooms(after, change, earlier: @game.moves, move: move)
+  @change_rooms(after, change, move)
 }
 
 pub fn Session.undo(edit self) {
@@ -63,7 +63,7 @@ pub fn Session.undo(edit self) {
   var after = copy before
   change = after.play(last) catch _ { panic("the last move was legal when the game was opened") }
   if change is :nothing { return @settle(before) }
-  @change_rooms(before, change.reversed(), earlier: moves, move: last)
+  @change_rooms(before, change.reversed(), last)
 }
 
 pub fn Session.restart(edit self) {
@@ -98,21 +98,15 @@ fn Session.changes_made(self) -> List<Change> {
   changes
 }
 
-// Goes on to `game`, by making or undoing the `move` that comes after the `earlier` ones. A walk
-// changes no room, and only needs settling. Any other move takes these steps in either direction:
+// Goes on to `game` by making `move`, or back to it by undoing that. A walk changes no room, and
+// only needs settling. Any other move takes these steps, in either direction:
 // 1. It's refused if the player's shell would have to move.
 // 2. It's saved as in doubt. After a crash, recovery.stet asks the folders whether it counts.
 // 3. Its room is moved by a single rename, so a crash leaves all of the change or none.
 // 4. From here on it counts, whatever else goes wrong, so any failure is a Setback.
 // 5. If it was a copy and is being undone, that copy is cleared away.
 // 6. The game is settled, and the rooms are read again in case someone changed them meanwhile.
-fn Session.change_rooms(
-  edit self,
-  take game: Game,
-  change: Change,
-  earlier: List<Move>,
-  move: Move,
-) {
+fn Session.change_rooms(edit self, take game: Game, change: Change, move: Move) {
   proved require identical(replayed(@drawing.opening, game.moves), some(game))
 
   claim identical(@drawing, old @drawing)
@@ -121,7 +115,8 @@ fn Session.change_rooms(
   claim if fails and not fails Setback(_) { identical(@game, old @game) }
 
   shell.check_not_moved_by(@folder, @game.tree, [change])
-  @save(earlier, half_move: :in_doubt(move))
+  earlier_moves = if game.moves.size < @game.moves.size { game.moves } else { @game.moves }
+  @save(earlier_moves, half_move: :in_doubt(move))
   @rename_room(change) catch error {
     @abandon_move(error)
     fail error
