@@ -20,9 +20,10 @@ None.
 10. Whenever `record` says that it has recorded my solution, the file that it leaves is the same
     maze, with that solution, and can be shared. If it refuses, my drawing is untouched.
 11. A maze is shared only after its recorded solution has replayed to the treasure.
-12. What `solve` and `hint` say is true. A win that's shown really wins when I play it, and if I keep
-    doing what the hints say, I reach the treasure within the allowance. "Shortest", "can't win" and
-    "can't be won" are always true, and a search that gave up never passes for one of them.
+12. What `solve` and `hint` say is true. A win that's shown really wins when I play it, and if I
+    keep doing what the hints say, I reach the treasure within the allowance. "Shortest", "can't
+    win" and "can't be won" are always true, and a search that gave up never passes for one of
+    them.
 13. `solve` and `hint` change nothing in my drawing or my game.
 
 ## Other rules

@@ -1,19 +1,21 @@
 #!/bin/sh
-# Plays README.md's example, and checks the mazes that come with a solution.
+# Runs README.md's example as it's shown, and checks the mazes that come with a solution.
 set -e
-mazes=$(dirname "$0")/../mazes
+project=$(cd "$(dirname "$0")/.." && pwd)
+cp -R "$project/mazes" mazes
+cp "$PROGRAM" maze
 
-cp "$mazes/wardrobe.maze" ours.maze
-"$PROGRAM" build ours.maze game
-"$PROGRAM" carry game wardrobe window
+awk '/^```/ { is_example = /console/; next } is_example' "$project/README.md" > shown
+sed -n 's/^\$ //p' shown > commands
+while read -r command; do
+  echo "\$ $command"
+  sh -c "$command" < /dev/null
+done < commands > printed
+diff shown printed
 test -f game/rooms/castle/tower/wardrobe/back/treasure.txt
-"$PROGRAM" walk game wardrobe
-"$PROGRAM" walk game back
-"$PROGRAM" record game ours.maze
-"$PROGRAM" share ours.maze gift.maze
 
 mkdir temporary
-for maze in gift.maze "$mazes/lanterns.maze" "$mazes/lighthouse.maze"; do
-  TMPDIR=$PWD/temporary "$PROGRAM" check "$maze"
+for maze in gift.maze mazes/lanterns.maze mazes/lighthouse.maze; do
+  TMPDIR=$PWD/temporary ./maze check "$maze"
 done
 rmdir temporary
