@@ -172,9 +172,10 @@ read. Hidden files are no part of it.
   never get more moves than the allowance.
 - A carry or a copy brings all that's in the room, with the same directions on every door, and
   changes nothing else.
-- An illegal move changes nothing and writes no file. Nor does a move or an undo that's refused for
-  an earlier change by hand, or for where your shell is. Opening the game may first tidy up after a
-  crash or an unfinished undo, though.
+- An illegal move changes nothing and writes no file. A move or an undo is also refused without
+  writing if the folders, as it read them, had been changed by hand, and one that's refused for
+  where your shell is has written nothing. Opening the game may first tidy up after a crash or an
+  unfinished undo, though.
 - An undo that succeeds gives back the exact game from before the last move, and a restart that
   succeeds gives back the game as it was drawn.
 - Moving an undone copy's hidden files to .maze/hidden removes and replaces no file.
